@@ -1,0 +1,72 @@
+// Where the clubs go. Followed for long enough, a club comes back to the throw that it began with,
+// and the throws on the way are its circuit.
+import ./hands { Slot }
+import ./pattern { Pattern }
+
+// The slot that a club is in once it has been thrown `throws` times.
+pub spec fn slot_after(pattern: Pattern, start: Slot, throws: Int) -> Slot {
+  require start < pattern.size()
+  claim result < pattern.size()
+
+  if throws <= 0 { start } else { pattern.next(slot_after(pattern, start, throws - 1)) }
+}
+
+// The slots that a club goes through from `start`, in order, until it's back there.
+pub fn circuit_from(pattern: Pattern, start: Slot) -> List<Slot> {
+  require start < pattern.size()
+  claim result.size > 0 and result.all_distinct(slot => slot)
+  claim every throws, slot in result { slot == slot_after(pattern, start, throws) }
+  claim slot_after(pattern, start, result.size) == start
+  claim terminates
+
+  var circuit: List<Slot> = [start]
+  var slot = pattern.next(start)
+  while slot != start {
+    invariant circuit.size > 0 and slot == slot_after(pattern, start, circuit.size)
+    invariant every throws, seen in circuit { seen == slot_after(pattern, start, throws) }
+    invariant circuit.all_distinct(seen => seen)
+    invariant circuit.size <= pattern.size()
+    decreases pattern.size() - circuit.size
+
+    circuit.push(slot)
+    proof pigeonhole_in_range(circuit, seen => seen, 0, pattern.size())
+    slot = pattern.next(slot)
+  }
+
+  circuit
+}
+
+// However many times a club is thrown, it's somewhere on its circuit. So what's true all round the
+// circuit is true for ever.
+pub proof fn stays_on_circuit(pattern: Pattern, start: Slot, throws: Int) {
+  require start < pattern.size()
+  claim circuit_from(pattern, start).has(slot_after(pattern, start, throws))
+
+  if throws > 0 {
+    stays_on_circuit(pattern, start, throws - 1)
+    circuit = circuit_from(pattern, start)
+    if circuit.find(slot_after(pattern, start, throws - 1)) is some(before) {
+      prove slot_after(pattern, start, throws) == slot_after(pattern, start, before + 1)
+      prove slot_after(pattern, start, throws)
+        == circuit[if before + 1 < circuit.size { before + 1 } else { 0 }]
+    }
+  }
+}
+
+// Every circuit once, in the order of their first slots.
+pub fn all_circuits(pattern: Pattern) -> List<List<Slot>> {
+  var circuits = List<List<Slot>>()
+  for slot in pattern.slots() {
+    if not circuits.any(circuit => circuit.has(slot)) { circuits.push(circuit_from(pattern, slot)) }
+  }
+
+  circuits
+}
+
+// Swapping two throws splits their circuit if they share one, and otherwise joins their circuits.
+pub fn share_circuit(pattern: Pattern, a: Slot, b: Slot) -> Bool { circuit_from(pattern, a).has(b) }
+
+// The laps that a club takes to get round a circuit, which is also how many clubs are on it.
+pub fn lap_count(pattern: Pattern, circuit: [Slot]) -> Int {
+  circuit.sum(slot => pattern.height(slot)) / pattern.beats
+}
