@@ -14,6 +14,8 @@ pub table Hand | juggler: Juggler | side: Side {
   bo_left      | :bo              | :left
 }
 
+pub fn Hand.title(self) -> Text { "{@juggler.title}’s {@side.name} hand" }
+
 // A slot is one juggler's turn to catch a club and throw it again. Slots 0 and 1 are Ada's and Bo's
 // on the first beat, 2 and 3 are theirs on the second, and so on.
 pub type Slot = Int where it >= 0
