@@ -26,3 +26,5 @@
 .dye-green { --dye: #8fd460; }
 .dye-silver { --dye: #c9cfdc; }
 .dye-orchid { --dye: #f5a0e4; }
+
+.panel { background: var(--panel); border: 1px solid var(--border); border-radius: 14px; }

@@ -1,6 +1,13 @@
+import widgets/tooltips
 import ./acts { program }
-import ./chart { Chart }
+import ./attempt { Attempt }
+import ./board { Board }
 
 view Page() {
-  <main class="dark"><Chart pattern={program[0].start}/></main>
+  var attempt = Attempt(program[0].start)
+
+  <main class="dark">
+    <Board attempt={edit @attempt}/>
+    <tooltips.Tooltips/>
+  </main>
 }

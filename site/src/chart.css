@@ -10,11 +10,33 @@ text { fill: var(--muted-foreground); font-size: 14px; text-anchor: middle; domi
 .margins stop { stop-color: var(--panel); }
 .margins .name { fill: var(--foreground); font: 700 18px var(--font-heading); }
 
-.line path { fill: none; stroke-linecap: round; }
+.line path { fill: none; stroke-linecap: round; transition: d 0.45s, stroke 0.45s, opacity 0.2s; }
 .line .casing { stroke: var(--panel); stroke-width: 9; }
 .line .ink { stroke: var(--dye); stroke-width: 2.2; }
 .line.dye-ruby .ink { stroke-width: 3.4; }
 .line.dye-gold .ink { stroke-width: 4.2; }
 
-.throw .disc { fill: var(--panel); stroke: var(--dye); stroke-width: 3; }
-.throw text { fill: var(--foreground); font-size: 17px; font-weight: 700; }
+.choosing .line:not(.lit) .ink { opacity: 0.35; }
+.choosing .line:not(.lit) .casing { opacity: 0; }
+.line.lit .ink { stroke-width: 5.5; }
+.preview { fill: none; stroke: #fff; stroke-width: 3; stroke-dasharray: 1 7; stroke-linecap: round; }
+
+.repeats { cursor: pointer; transition: opacity 0.2s; }
+.repeats text { fill: var(--foreground); font-size: 17px; font-weight: 700; }
+.disc { fill: var(--panel); stroke: var(--dye); stroke-width: 3; transition: stroke 0.45s; }
+.repeats:is(.dye-gold, .dye-ruby) .disc { fill: color-mix(in srgb, var(--dye) 25%, var(--panel)); }
+.repeats.picked .disc { fill: var(--dye); }
+.picked text { fill: var(--background); }
+.refused { cursor: not-allowed; }
+.refused .disc { stroke-opacity: 0.3; }
+.refused text { opacity: 0.35; }
+
+/* The ring is there even when it can't be seen, which makes the throw easier to hit. */
+.ring { fill: transparent; stroke-width: 1.5; }
+.offered .ring { stroke: #fff; }
+.throw { outline: none; }
+.throw:focus-visible .ring { stroke: #fff; stroke-width: 4; stroke-dasharray: 14 6.4; }
+
+@media (prefers-reduced-motion: reduce) {
+  .line path { transition: none; }
+}

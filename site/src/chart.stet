@@ -1,9 +1,11 @@
 // The looping chart of throws.
+import ./attempt { Attempt }
 import ./chart_layout { Layout, heading_height }
-import ./clubs { clubs_of, dye_of }
-import ./hands { Juggler, hand_of }
+import ./clubs { Dye, clubs_of, dye_of }
+import ./hands { Juggler, Slot, hand_of }
 import ./notation
-import ./pattern { Pattern }
+import ./point { Point }
+import ./wording
 
 var window_width = Window.size().0
 
@@ -14,34 +16,98 @@ task follow_window {
   }
 }
 
-pub view Chart(pattern: Pattern) {
-  live layout = Layout.fitting(pattern, @window_width)
-  live all_clubs = clubs_of(pattern)
+// `pointed` is the throw that has the pointer or the focus.
+pub view Chart(attempt: Attempt, edit pointed: Slot?, on.pick: Slot) {
+  live pattern = attempt.pattern()
+  live layout = Layout.fitting(@pattern, @window_width)
+  live all_clubs = clubs_of(@pattern)
 
   <svg
     class="chart"
+    class.choosing={attempt.picked is not none}
     viewBox="0 0 {@layout.width} {@layout.height()}"
     role="group"
     aria-label="Chart of throws"
   >
     <Columns layout={@layout}/>
-    for slot in pattern.slots() {
-      <g class="line dye-{dye_of(slot, @all_clubs).name}">
-        <path class="casing" d={@layout.path(pattern, slot)}/>
-        <path class="ink" d={@layout.path(pattern, slot)}/>
+    for slot in @pattern.slots() {
+      <g
+        class="line dye-{dye_of(slot, @all_clubs).name}"
+        class.lit={slot == attempt.picked or slot == @pointed}
+      >
+        <path class="casing" d={@layout.path(@pattern, slot)}/>
+        <path class="ink" d={@layout.path(@pattern, slot)}/>
       </g>
     }
-    for slot in pattern.slots() {
-      <g
-        class="throw dye-{dye_of(slot, @all_clubs).name}"
-        transform="translate({@layout.spot(slot).svg()})"
-      >
-        <circle class="disc" r="20"/>
-        <text>{notation.of_throw(pattern, slot)}</text>
-      </g>
+    if @pointed is some(second) {
+      <Preview attempt={attempt} second={second} layout={@layout}/>
+    }
+    for slot in @pattern.slots() {
+      <Throw
+        attempt={attempt}
+        slot={slot}
+        dye={dye_of(slot, @all_clubs)}
+        layout={@layout}
+        on.pick={on.pick(slot)}
+        on.point={@pointed = slot}
+        on.leave={if @pointed == slot { @pointed = none }}
+      />
     }
     <Margins layout={@layout}/>
   </svg>
+}
+
+view Throw(attempt: Attempt, slot: Slot, dye: Dye, layout: Layout, on.pick, on.point, on.leave) {
+  live is_picked = attempt.picked == slot
+  live is_offered = attempt.offer(slot) is not none
+  live is_refused = attempt.picked is not none and not @is_picked and not @is_offered
+  live siteswap = notation.of_throw(attempt.pattern(), slot)
+
+  <g
+    class="repeats dye-{dye.name}"
+    class.picked={@is_picked}
+    class.offered={@is_offered}
+    class.refused={@is_refused}
+    on.click={on.pick()}
+    on.pointerenter={on.point()}
+    on.pointerleave={on.leave()}
+  >
+    for lap in [-1, 1] {
+      <g class="echo" aria-hidden="true">
+        <Disc center={layout.spot(slot, lap)} text={@siteswap}/>
+      </g>
+    }
+    <g
+      class="throw"
+      role="button"
+      tabindex="0"
+      aria-label={wording.slot_label(slot)}
+      aria-description={wording.describe_throw(attempt.pattern(), slot)}
+      aria-pressed={@is_picked}
+      on.keydown.enter={on.pick()}
+      on.keydown.space.prevent={on.pick()}
+      on.focus={on.point()}
+      on.blur={on.leave()}
+    >
+      <Disc center={layout.spot(slot)} text={@siteswap}/>
+    </g>
+  </g>
+}
+
+view Disc(center: Point, text: Str) {
+  <g transform="translate({center.svg()})">
+    <circle class="ring" r="26"/>
+    <circle class="disc" r="19"/>
+    <text>{text}</text>
+  </g>
+}
+
+// The two lines that the swap would draw.
+view Preview(attempt: Attempt, second: Slot, layout: Layout) {
+  first = attempt.picked else return
+  swapped = attempt.offer(second) else return
+
+  for slot in [first, second] { <path class="preview" d={layout.path(swapped, slot)}/> }
 }
 
 view Columns(layout: Layout) {

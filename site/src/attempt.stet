@@ -1,0 +1,74 @@
+// One go at a pattern: the swaps made so far, and the one that's half chosen.
+import extra/undo
+import ./circuits { share_circuit }
+import ./hands { Slot }
+import ./pattern { Pattern, Refusal }
+
+type Position { pattern: Pattern, swaps: Int = 0 }
+
+// What the last thing that the player did came to.
+pub type News = split | joined | refused(Refusal)
+
+pub type Attempt {
+  start: Pattern,
+  position: Position,
+  history: undo.History<Position> = undo.History<Position>.new(),
+  pub readonly picked: Slot? = none,
+  pub readonly news: News? = none,
+}
+
+pub fn Attempt.new(start: Pattern) -> Attempt {
+  Attempt { start, position: Position { pattern: start } }
+}
+
+pub fn Attempt.pattern(self) -> Pattern { @position.pattern }
+pub fn Attempt.swaps(self) -> Int { @position.swaps }
+pub fn Attempt.can_undo(self) -> Bool { @history.can_undo() }
+pub fn Attempt.can_redo(self) -> Bool { @history.can_redo() }
+
+// The pattern that picking this slot would make, if that swap is on offer.
+pub fn Attempt.offer(self, slot: Slot) -> Pattern? {
+  @position.pattern.swapped(try @picked, slot) catch _ { return none }
+}
+
+// The first pick holds a throw, and the second swaps with it. A refused swap keeps hold of the
+// first.
+pub fn Attempt.pick(edit self, slot: Slot) {
+  @news = none
+  match @picked {
+    none => @picked = slot
+    some(first) if first == slot => @picked = none
+    some(first) => @swap(first, slot) catch refusal { @news = :refused(refusal) }
+  }
+}
+
+fn Attempt.swap(edit self, a: Slot, b: Slot) {
+  pattern = @position.pattern.swapped(a, b)
+  @move_to(Position { pattern, swaps: @swaps() + 1 })
+  @news = if share_circuit(pattern, a, b) { :joined } else { :split }
+}
+
+fn Attempt.move_to(edit self, take position: Position) {
+  @history.record(replace(edit @position, position))
+  @let_go()
+}
+
+pub fn Attempt.let_go(edit self) {
+  @picked = none
+  @news = none
+}
+
+pub fn Attempt.undo(edit self) {
+  @history.undo(edit @position)
+  @let_go()
+}
+
+pub fn Attempt.redo(edit self) {
+  @history.redo(edit @position)
+  @let_go()
+}
+
+// Starting over is a step like any other, so it can be undone.
+pub fn Attempt.start_over(edit self) {
+  if @swaps() > 0 { @move_to(Position { pattern: @start }) } else { @let_go() }
+}

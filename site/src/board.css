@@ -1,0 +1,14 @@
+.board { overflow: hidden; }
+
+footer {
+  display: flex;
+  flex-wrap: wrap;
+  align-items: center;
+  gap: 0 1rem;
+  padding: 0.4rem 0.6rem 0.4rem 1rem;
+  border-top: 1px solid var(--border);
+}
+
+/* There's always room for two lines, so the buttons stay put as the words change. */
+.commentary { flex: 1 1 20rem; display: flex; align-items: center; min-height: 2lh; margin: 0; }
+.tools { display: flex; gap: 0.25rem; margin-inline-start: auto; }

@@ -1,0 +1,40 @@
+// The chart, with its commentary and the buttons that take swaps back.
+import icons { Icon }
+import ./attempt { Attempt }
+import ./chart { Chart }
+import ./hands { Slot }
+import ./wording
+
+pub view Board(edit attempt: Attempt) {
+  var pointed: Slot? = none
+
+  <section class="board panel">
+    <Chart attempt={@attempt} pointed={edit @pointed} on.pick={@attempt.pick(value)}/>
+    <footer>
+      <p class="commentary" role="status">{wording.commentary(@attempt, @pointed)}</p>
+      <div class="tools">
+        <button class="ghost" disabled={not @attempt.can_undo()} on.click={@attempt.undo()}>
+          <Icon name={icons.undo_2}/>"Undo"
+        </button>
+        <button
+          class="ghost icon"
+          aria-label="Redo"
+          data-tip="Redo"
+          disabled={not @attempt.can_redo()}
+          on.click={@attempt.redo()}
+        >
+          <Icon name={icons.redo_2}/>
+        </button>
+        <button
+          class="ghost icon"
+          aria-label="Start over"
+          data-tip="Start over"
+          disabled={@attempt.swaps() == 0}
+          on.click={@attempt.start_over()}
+        >
+          <Icon name={icons.rotate_ccw}/>
+        </button>
+      </div>
+    </footer>
+  </section>
+}

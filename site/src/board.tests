@@ -1,0 +1,69 @@
+import test_tabs { css, open_tab }
+import ./playing { charted, commentary, swap }
+
+with test_tabs
+
+const cascades = "3 3 3 3 3 3 | 3 3 3 3 3 3"
+
+test "a swap joins two circuits, and making it again splits them" {
+  tab = open_tab("/")
+  expect charted(tab) == cascades and tab.count(css(".dye-gold .throw")) == 2
+  swap(tab, "Ada, beat 1", "Bo, beat 2")
+  expect charted(tab) == "4p 3 3 3 3 3 | 3 2p 3 3 3 3"
+  expect commentary(tab) == "That joined two circuits into one."
+  expect tab.count(css(".dye-gold .throw")) == 4 and tab.count(css(".line.dye-gold")) == 4
+  swap(tab, "Ada, beat 1", "Bo, beat 2")
+  expect charted(tab) == cascades and commentary(tab) == "That split one circuit in two."
+}
+
+test "a swap that would land a throw as it leaves isn't offered, and says why" {
+  tab = open_tab("/")
+  tab.click("Ada, beat 1")
+  expect tab.count(css(".offered")) == 9
+  expect tab.count(css(".refused [aria-label$='beat 4']")) == 2
+  tab.click("Bo, beat 4")
+  expect charted(tab) == cascades
+  expect commentary(tab) == "No swap: Bo’s throw on beat 4 wouldn’t land after it leaves."
+
+  // The first throw is still held.
+  tab.click("Bo, beat 1")
+  expect charted(tab) == "3p 3 3 3 3 3 | 3p 3 3 3 3 3"
+}
+
+test "a swap that would hit the ceiling is refused" {
+  tab = open_tab("/")
+  swap(tab, "Ada, beat 2", "Ada, beat 4")
+  swap(tab, "Ada, beat 2", "Bo, beat 1")
+  expect charted(tab) == "3 5 3 1 3 3 | 3 3 3 3 3 3"
+  expect commentary(tab) == "No swap: Bo’s throw on beat 1 would be 6 high, and the ceiling is 5."
+}
+
+test "pointing at a second throw previews the swap without making it" {
+  tab = open_tab("/")
+  tab.click("Ada, beat 6")
+  expect commentary(tab)
+    .starts_with("Ada’s throw on beat 6 lands in Ada’s right hand on beat 3 of the next lap.")
+  tab.hover("Bo, beat 1")
+  expect commentary(tab) == "Joins two circuits: Ada’s 3 becomes a 4p, and Bo’s 3 becomes a 2p."
+  expect tab.count(css(".preview")) == 2 and charted(tab) == cascades
+}
+
+test "picking a throw twice lets go of it" {
+  tab = open_tab("/")
+  swap(tab, "Ada, beat 1", "Ada, beat 1")
+  expect tab.count(css(".picked, .offered")) == 0 and tab.is_disabled("Undo")
+}
+
+test "Undo drops a half-made swap, and takes back Start over too" {
+  tab = open_tab("/")
+  swap(tab, "Ada, beat 1", "Ada, beat 2")
+  tab.click("Bo, beat 3")
+  expect tab.count(css(".picked")) == 1
+  tab.click("Undo")
+  expect charted(tab) == cascades and tab.count(css(".picked")) == 0
+  tab.click("Redo")
+  tab.click("Start over")
+  expect charted(tab) == cascades
+  tab.click("Undo")
+  expect charted(tab) == "4 2 3 3 3 3 | 3 3 3 3 3 3"
+}
