@@ -21,6 +21,11 @@ text { fill: var(--muted-foreground); font-size: 14px; text-anchor: middle; domi
 .line.lit .ink { stroke-width: 5.5; }
 .preview { fill: none; stroke: #fff; stroke-width: 3; stroke-dasharray: 1 7; stroke-linecap: round; }
 
+.playhead line { stroke: #fff4; }
+.playhead circle { fill: var(--foreground); stroke: var(--panel); stroke-width: 1.5; }
+.playhead .gold { fill: var(--gold); stroke: #fff; }
+.playhead .ruby { fill: var(--ruby); stroke: #fff; }
+
 .repeats { cursor: pointer; transition: opacity 0.2s; }
 .repeats text { fill: var(--foreground); font-size: 17px; font-weight: 700; }
 .disc { fill: var(--panel); stroke: var(--dye); stroke-width: 3; transition: stroke 0.45s; }

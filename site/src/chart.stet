@@ -1,9 +1,11 @@
 // The looping chart of throws.
 import ./attempt { Attempt }
 import ./chart_layout { Layout, heading_height }
-import ./clubs { Dye, clubs_of, dye_of }
+import ./clubs { Club, Dye, clubs_of, dye_of }
 import ./hands { Juggler, Slot, hand_of }
 import ./notation
+import ./pattern { Pattern }
+import ./playback
 import ./point { Point }
 import ./wording
 
@@ -39,6 +41,7 @@ pub view Chart(attempt: Attempt, edit pointed: Slot?, on.pick: Slot) {
         <path class="ink" d={@layout.path(@pattern, slot)}/>
       </g>
     }
+    <Playhead pattern={@pattern} riders={@all_clubs} layout={@layout}/>
     if @pointed is some(second) {
       <Preview attempt={attempt} second={second} layout={@layout}/>
     }
@@ -108,6 +111,21 @@ view Preview(attempt: Attempt, second: Slot, layout: Layout) {
   swapped = attempt.offer(second) else return
 
   for slot in [first, second] { <path class="preview" d={layout.path(swapped, slot)}/> }
+}
+
+// Each club rides along its line, in step with the stage.
+view Playhead(pattern: Pattern, riders: [Club], layout: Layout) {
+  <g class="playhead" transform="translate({layout.playhead(playback.time)})">
+    <line y1={heading_height} y2={layout.height()}/>
+    for number, club in riders key number {
+      <circle
+        class.gold={club.prize == :gold}
+        class.ruby={club.prize == :ruby}
+        r={if club.prize is none { 4.5 } else { 8.0 }}
+        cy={layout.rider_y(pattern, club.flight_at(pattern, playback.time))}
+      />
+    }
+  </g>
 }
 
 view Columns(layout: Layout) {

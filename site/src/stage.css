@@ -1,0 +1,26 @@
+.stage { position: relative; overflow: hidden; min-height: 15rem; }
+.scene { position: absolute; inset: 0; width: 100%; height: 100%; }
+
+.gold { --prize: var(--gold); }
+.ruby { --prize: var(--ruby); }
+.club { stroke: #140d1f; stroke-width: 0.8; }
+.handle { fill: var(--prize, #c9c2d6); }
+.body { fill: var(--prize, #f6f1ea); }
+.band { fill: var(--dye); stroke: none; }
+.gold .band { fill: #fff0b3; }
+.ruby .band { fill: #b3173d; }
+.trail { fill: none; stroke: var(--prize); stroke-width: 6; stroke-linecap: round; stroke-linejoin: round; opacity: 0.13; }
+
+.controls {
+  position: absolute;
+  bottom: 0.4rem;
+  left: 50%;
+  translate: -50%;
+  display: flex;
+  align-items: center;
+  padding: 0 0.75rem 0 0.4rem;
+  border-radius: 2rem;
+  background: #140d1fc0;
+}
+
+.controls input { width: 5rem; }

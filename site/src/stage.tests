@@ -1,0 +1,40 @@
+import test_tabs { BrowserTab, css, open_tab, wait }
+import ./playing { swap }
+
+with test_tabs
+
+// Ada stands at x = -185 and Bo at 185, and their right hands are on the left of the screen.
+fn hand_with_gold(tab: BrowserTab) -> Text {
+  transform = tab.attribute(css(".gold .club"), "transform") else panic("gold isn't placed")
+  x = transform["translate(".size..].cut(' ').0.to_float() else panic("gold has no x")
+  if x < -185.0 { "Ada R" } else if x < 0.0 { "Ada L" } else if x < 185.0 { "Bo R" } else { "Bo L" }
+}
+
+test "after a swap, the gold club on the stage goes round all four hands" {
+  tab = open_tab("/")
+  tab.click("Pause")
+  swap(tab, "Ada, beat 1", "Bo, beat 1")
+  wait(1s)
+  expect tab.count(css(".club")) == 6
+  for hand in ["Ada R", "Bo L", "Bo R", "Ada L", "Ada R"] {
+    expect hand_with_gold(tab) == hand
+    for _ in 0..3 { tab.click("Next beat") }
+  }
+
+  // The chart agrees that gold is now on beat 4 of Bo's row.
+  expect tab.attribute(css(".playhead .gold"), "cy") == "234"
+  expect (tab.attribute(css(".playhead"), "transform") else "").starts_with("translate(556.6")
+}
+
+test "the clubs keep to the tempo, and stop when paused" {
+  tab = open_tab("/")
+  tab.type("Tempo", "60")
+  wait(3s)
+  expect hand_with_gold(tab) == "Ada L"
+  tab.click("Pause")
+  wait(3s)
+  expect hand_with_gold(tab) == "Ada L"
+  tab.click("Play")
+  wait(3s)
+  expect hand_with_gold(tab) == "Ada R"
+}
