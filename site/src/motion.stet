@@ -32,6 +32,9 @@ table rise(height: Int) -> F64 {
   else => 208.0
 }
 
+// The y that a spinning club stays below, when it's thrown this high.
+pub fn clearance(height: Int) -> F64 { hand_level - rise(height) - 44.0 }
+
 pub fn hand_at(hand: Hand, time: F64) -> Point {
   since_throw = (time - F64(Int(hand.side))).floor_mod(2.0)
   if since_throw >= 2.0 - dwell { return scoop(hand, 1.0 - (2.0 - since_throw) / dwell) }

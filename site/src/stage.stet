@@ -1,9 +1,12 @@
 // The animation of the pattern.
 import icons { Icon }
 import ./clubs { Club, clubs_of }
+import ./hands { Juggler }
 import ./motion { Pose, club_at }
 import ./pattern { Pattern }
+import ./performers { Gloves, Performer }
 import ./playback
+import ./scenery { Tent }
 
 const glide_ms = 450.0
 
@@ -38,11 +41,16 @@ pub view Stage(pattern: Pattern) {
   <section class="stage panel">
     <svg
       class="scene"
-      viewBox="-310 0 620 360"
+      viewBox="-310 0 620 382"
       preserveAspectRatio="xMidYMax meet"
       role="img"
       aria-label="Ada and Bo juggling {pattern.club_count()} clubs"
     >
+      <Tent ceiling={pattern.ceiling}/>
+      // Both watch the first club, which is the gold one.
+      for juggler in Juggler.all {
+        <Performer juggler={juggler} watching={@glide.pose(0, playback.time).center}/>
+      }
       for number, club in @glide.to.clubs key number {
         <g
           class="dye-{club.dye.name}"
@@ -53,6 +61,7 @@ pub view Stage(pattern: Pattern) {
           <ClubShape pose={@glide.pose(number, playback.time)}/>
         </g>
       }
+      <Gloves/>
     </svg>
     <Controls/>
   </section>
