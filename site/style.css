@@ -12,6 +12,7 @@
   --muted-foreground: #b7aac9;
   --border: #3a2d52;
   --radius: 10px;
+  --font-size: 0.94rem;
   --font-heading: "Iowan Old Style", "Palatino Linotype", Palatino, Georgia, serif;
   --gold: #ffc83d;
   --ruby: #ff5470;
@@ -28,3 +29,16 @@
 .dye-orchid { --dye: #f5a0e4; }
 
 .panel { background: var(--panel); border: 1px solid var(--border); border-radius: 14px; }
+
+.app {
+  display: flex;
+  flex-direction: column;
+  /* The chart grows with the width, so a short window limits that to keep the stage in view. */
+  max-width: clamp(66rem, 175dvh, 104rem);
+  min-height: min(100dvh, 75rem);
+  margin: auto;
+  padding: 0 clamp(0.4rem, 1.2vw, 1rem) 0.9rem;
+}
+
+.brief h1 { margin: 0.1rem 0 0.2rem; font-size: 1.75rem; line-height: 1.15; }
+.brief .eyebrow { color: var(--gold); font-size: 0.72rem; font-weight: 700; letter-spacing: 0.12em; text-transform: uppercase; }

@@ -1,15 +1,9 @@
 import widgets/tooltips
-import ./acts { program }
-import ./attempt { Attempt }
-import ./board { Board }
-import ./stage { Stage }
+import ./act_screen { ActScreen }
 
 view Page() {
-  var attempt = Attempt(program[0].start)
-
-  <main class="dark">
-    <Stage pattern={@attempt.pattern()}/>
-    <Board attempt={edit @attempt}/>
+  <div class="app dark">
+    <ActScreen index={0}/>
     <tooltips.Tooltips/>
-  </main>
+  </div>
 }

@@ -5,7 +5,10 @@ pub table Juggler | title: Str {
   bo              | "Bo"
 }
 
-pub type Side = right | left
+pub table Side | initial: Str {
+  right        | "R"
+  left         | "L"
+}
 
 pub table Hand | juggler: Juggler | side: Side {
   ada_right    | :ada             | :right

@@ -1,4 +1,4 @@
-.stage { position: relative; overflow: hidden; min-height: 15rem; }
+.stage { position: relative; flex: 1; min-height: min(19rem, 58vw); overflow: hidden; }
 .scene { position: absolute; inset: 0; width: 100%; height: 100%; }
 
 .gold { --prize: var(--gold); }

@@ -1,0 +1,44 @@
+// One puzzle.
+import icons { Icon }
+import ./acts { Act, program }
+import ./attempt { Attempt }
+import ./goal_wording
+import ./goals { Goal }
+import ./pattern { Pattern }
+import ./theater { Theater }
+
+pub view ActScreen(index: Int) {
+  live act = program[index]
+  var attempt = Attempt(program[index].start)
+
+  <Theater attempt={edit @attempt}>
+    view brief() {
+      <hgroup>
+        <p class="eyebrow">"Act {index + 1} of {program.size}"</p>
+        <h1>{@act.title}</h1>
+        <p>{@act.story}</p>
+      </hgroup>
+      <ul class="goals">
+        for i, goal in @act.goals key i { <GoalRow goal={goal} pattern={@attempt.pattern()}/> }
+      </ul>
+      <p class="score">
+        <strong>{@attempt.swaps().with_noun("swap", "swaps")}</strong>" · par {@act.par}"
+      </p>
+      <p class="tip">{@act.tip}</p>
+    }
+  </Theater>
+}
+
+view GoalRow(goal: Goal, pattern: Pattern) {
+  live is_met = goal.is_met(pattern)
+
+  <li class="goal" class.met={@is_met}>
+    <span class="mark" role="img" aria-label={if @is_met { "Met" } else { "Not met" }}>
+      <Icon name={if @is_met { icons.circle_check } else { icons.circle_dashed }}/>
+    </span>
+    <div>
+      <strong>{goal_wording.demand(goal)}</strong>
+      <small>{goal_wording.standing(goal, pattern)}</small>
+    </div>
+  </li>
+}

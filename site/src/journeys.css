@@ -1,0 +1,21 @@
+.journeys { display: flex; flex: 1; flex-direction: column; gap: 1rem; padding: 1rem 1.25rem; }
+header { display: flex; align-items: baseline; justify-content: space-between; }
+h2 { margin: 0; color: var(--dye); font-size: 1.05rem; }
+small, dt { color: var(--muted-foreground); font-size: 0.8rem; }
+
+ol { display: flex; flex-wrap: wrap; gap: 0.3rem 0; margin: 0.4rem 0 0; padding: 0; list-style: none; }
+
+li {
+  margin: 0 -0.15rem 0 0;
+  padding: 0.15rem 0.65rem 0.15rem 0.75rem;
+  background: color-mix(in srgb, var(--dye) 20%, var(--panel));
+  clip-path: polygon(0 0, calc(100% - 6px) 0, 100% 50%, calc(100% - 6px) 100%, 0 100%, 6px 50%);
+  font-size: 0.78rem;
+  font-weight: 600;
+}
+
+li.away { background: var(--dye); color: var(--background); }
+
+.facts { display: flex; margin: auto 0 0; padding-top: 0.75rem; border-top: 1px solid var(--border); }
+.facts div { display: block; flex: 1; text-align: center; }
+dd { margin: 0; font-size: 1.3rem; font-weight: 700; }

@@ -1,0 +1,22 @@
+// The layout round a pattern that's being played with.
+import ./attempt { Attempt }
+import ./board { Board }
+import ./journeys { Journeys }
+import ./playback
+import ./stage { Stage }
+
+// `brief` says what the player is here to do.
+pub view Theater(edit attempt: Attempt, brief: view()) {
+  task open_the_show { playback.rewind() }
+
+  <main class="theater">
+    <div class="side">
+      <section class="brief panel">brief()</section>
+      <Journeys pattern={@attempt.pattern()}/>
+    </div>
+    <div class="show">
+      <Stage pattern={@attempt.pattern()}/>
+      <Board attempt={edit @attempt}/>
+    </div>
+  </main>
+}
