@@ -67,3 +67,11 @@ test "Undo drops a half-made swap, and takes back Start over too" {
   tab.click("Undo")
   expect charted(tab) == "4 2 3 3 3 3 | 3 3 3 3 3 3"
 }
+
+test "a throw's repeat in the margin picks that throw" {
+  tab = open_tab("/")
+  expect tab.count(css(".echo")) == 4
+  tab.click("Ada, beat 6")
+  tab.click(css(".dye-gold .echo"))
+  expect charted(tab) == "2 3 3 3 3 4 | 3 3 3 3 3 3"
+}

@@ -2,7 +2,7 @@
 import ./attempt { Attempt }
 import ./chart_layout { Layout, heading_height }
 import ./clubs { Club, Dye, clubs_of, dye_of }
-import ./hands { Juggler, Slot, hand_of }
+import ./hands { Juggler, Slot, beat_of, hand_of }
 import ./notation
 import ./pattern { Pattern }
 import ./playback
@@ -75,7 +75,8 @@ view Throw(attempt: Attempt, slot: Slot, dye: Dye, layout: Layout, on.pick, on.p
     on.pointerenter={on.point()}
     on.pointerleave={on.leave()}
   >
-    for lap in [-1, 1] {
+    // The first and last beats show again in the margins, next to the beats that they adjoin.
+    for lap in [-1, 1] if -1 <= beat_of(slot) + lap * layout.beats <= layout.beats {
       <g class="echo" aria-hidden="true">
         <Disc center={layout.spot(slot, lap)} text={@siteswap}/>
       </g>
@@ -151,13 +152,15 @@ view Margins(layout: Layout) {
       <stop offset="0.3" stop-opacity="1"/>
       <stop offset="1" stop-opacity="0.4"/>
     </linearGradient>
-    <rect fill="url(#fade)" width={layout.margin} height={layout.height()}/>
-    <rect
-      fill="url(#fade)"
-      width={layout.margin}
-      height={layout.height()}
-      transform="translate({layout.width} 0) scale(-1 1)"
-    />
+    for flip in ["scale(1)", "translate({layout.width}) scale(-1 1)"] {
+      <rect
+        fill="url(#fade)"
+        x="-4"
+        width={layout.margin + 4.0}
+        height={layout.height()}
+        transform={flip}
+      />
+    }
     for juggler in Juggler.all {
       <text class="name" x={max(layout.margin / 5.0, 19.0)} y={layout.row(juggler)}>
         {juggler.title}

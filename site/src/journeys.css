@@ -15,7 +15,12 @@ li {
 }
 
 li.away { background: var(--dye); color: var(--background); }
+li.now { background: #fff; color: var(--background); }
 
-.facts { display: flex; margin: auto 0 0; padding-top: 0.75rem; border-top: 1px solid var(--border); }
+.legend { display: grid; gap: 0.3rem; margin-top: auto; color: var(--muted-foreground); font-size: 0.85rem; }
+.legend p { display: flex; align-items: center; gap: 0.6rem; margin: 0; }
+.legend b { display: grid; place-items: center; width: 1.8rem; height: 1.8rem; border: 2px solid #6f6288; border-radius: 50%; color: var(--foreground); }
+
+.facts { display: flex; margin: 0; padding-top: 0.75rem; border-top: 1px solid var(--border); }
 .facts div { display: block; flex: 1; text-align: center; }
 dd { margin: 0; font-size: 1.3rem; font-weight: 700; }

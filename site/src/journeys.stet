@@ -1,12 +1,15 @@
 // The pattern in figures, and the hands that each prize club goes through.
 import ./circuits { all_circuits, lap_count }
+import ./clubs { clubs_of }
 import ./goals { Prize }
 import ./hands { hand_of }
 import ./pattern { Pattern }
+import ./playback
 
 pub view Journeys(pattern: Pattern) {
   <section class="journeys panel">
     for prize in Prize.all { <Journey prize={prize} pattern={pattern}/> }
+    <Legend/>
     <dl class="facts">
       <div><dt>"Clubs"</dt><dd>{pattern.club_count()}</dd></div>
       <div><dt>"Circuits"</dt><dd>{all_circuits(pattern).size}</dd></div>
@@ -18,6 +21,8 @@ pub view Journeys(pattern: Pattern) {
 view Journey(prize: Prize, pattern: Pattern) {
   live circuit = prize.circuit(pattern)
   live laps = lap_count(pattern, @circuit)
+  live club = clubs_of(pattern).first_where(candidate => candidate.prize == prize)
+  live last_thrown_from = @club.map(found => found.flight_at(pattern, playback.time).slot)
 
   <div class="journey dye-{prize.name}">
     <header>
@@ -27,8 +32,17 @@ view Journey(prize: Prize, pattern: Pattern) {
     <ol>
       for slot in @circuit {
         hand = hand_of(slot)
-        <li class.away={hand.juggler != prize.owner}>"{hand.juggler.title} {hand.side.initial}"</li>
+        <li class.away={hand.juggler != prize.owner} class.now={slot == @last_thrown_from}>
+          "{hand.juggler.title} {hand.side.initial}"
+        </li>
       }
     </ol>
+  </div>
+}
+
+view Legend() {
+  <div class="legend">
+    <p><b>"3"</b>"lands 3 beats later"</p>
+    <p><b>"3p"</b>"does too, but is passed across"</p>
   </div>
 }

@@ -11,12 +11,12 @@ pub view Tent(ceiling: Int) {
     <stop offset="0.2" stop-color="#140d1f" stop-opacity="0"/>
     <stop offset="1" stop-color="#140d1f" stop-opacity="0.9"/>
   </radialGradient>
-  <rect x="-1500" y="-400" width="3000" height="760" fill="#2c173a"/>
+  <rect x="-1500" y="-400" width="3000" height="800" fill="#2c173a"/>
   for stripe in -9..=9 {
     <path fill="#4a1a3e" d="M {stripe * 40 - 10} -400 h 20 L {stripe * 150 + 38} 320 h -76 Z"/>
   }
   <ellipse cy="400" rx="900" ry="94" fill="#57384a" stroke="#8d2746" stroke-width="18"/>
-  <rect x="-1500" y="-400" width="3000" height="760" fill="url(#gloom)"/>
+  <rect x="-1500" y="-400" width="3000" height="800" fill="url(#gloom)"/>
   for juggler in Juggler.all { <Podium juggler={juggler}/> }
   <Lights ceiling={ceiling}/>
 }

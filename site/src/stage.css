@@ -7,7 +7,7 @@
 .handle { fill: var(--prize, #c9c2d6); }
 .body { fill: var(--prize, #f6f1ea); }
 .band { fill: var(--dye); stroke: none; }
-.gold .band { fill: #fff0b3; }
+.gold .band { fill: #d98e04; }
 .ruby .band { fill: #b3173d; }
 .trail { fill: none; stroke: var(--prize); stroke-width: 6; stroke-linecap: round; stroke-linejoin: round; opacity: 0.13; }
 

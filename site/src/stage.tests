@@ -18,6 +18,7 @@ test "after a swap, the gold club on the stage goes round all four hands" {
   expect tab.count(css(".club")) == 6
   for hand in ["Ada R", "Bo L", "Bo R", "Ada L", "Ada R"] {
     expect hand_with_gold(tab) == hand
+    expect tab.texts(css(".dye-gold .now")) == [hand]
     for _ in 0..3 { tab.click("Next beat") }
   }
 
