@@ -42,3 +42,6 @@
 
 .brief h1 { margin: 0.1rem 0 0.2rem; font-size: 1.75rem; line-height: 1.15; }
 .brief .eyebrow { color: var(--gold); font-size: 0.72rem; font-weight: 700; letter-spacing: 0.12em; text-transform: uppercase; }
+
+.dialog-title { display: flex; align-items: center; gap: 0.75rem; }
+.dialog-title h2 { flex: 1; margin: 0; font: 700 1.5rem var(--font-heading); }

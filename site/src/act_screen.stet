@@ -1,16 +1,27 @@
 // One puzzle.
 import icons { Icon }
 import ./acts { Act, program }
+import ./applause { Applause }
 import ./attempt { Attempt }
 import ./goal_wording
-import ./goals { Goal }
+import ./goals { Goal, are_met }
 import ./pattern { Pattern }
+import ./progress
 import ./theater { Theater }
 
-pub view ActScreen(index: Int) {
+pub view ActScreen(index: Int, on.finale) {
   live act = program[index]
   var attempt = Attempt(program[index].start)
+  live is_solved = are_met(@act.goals, @attempt.pattern())
 
+  task keep_score {
+    run while @is_solved
+    restart on @attempt.swaps()
+
+    progress.record(@act, @attempt.swaps())
+  }
+
+  <title>"{@act.title} · Steal My Clubs"</title>
   <Theater attempt={edit @attempt}>
     view brief() {
       <hgroup>
@@ -23,8 +34,18 @@ pub view ActScreen(index: Int) {
       </ul>
       <p class="score">
         <strong>{@attempt.swaps().with_noun("swap", "swaps")}</strong>" · par {@act.par}"
+        if progress.best(@act) is some(best) { " · your best {best}" }
       </p>
       <p class="tip">{@act.tip}</p>
+    }
+    if @is_solved {
+      <Applause act={@act} swaps={@attempt.swaps()}>
+        if program.get(index + 1) is some(next) {
+          <a class="button primary small" href="/?act={next.id}">"Next act"</a>
+        } else {
+          <button class="primary small" on.click={on.finale()}>"Count your stars"</button>
+        }
+      </Applause>
     }
   </Theater>
 }

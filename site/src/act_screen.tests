@@ -15,7 +15,8 @@ test "the goal, the score and the journeys follow each swap" {
   expect tab.texts(css(".journey small")) == ["back in 3 laps", "back in 1 lap"]
   expect tab.texts(css(".goal.met small")) == ["Catches there: 1 of 6"]
   expect tab.texts(css(".facts dd")) == ["6", "4", "5"]
-  expect tab.texts(css(".score")) == ["2 swaps · par 1"]
+  expect tab.texts(css(".score")) == ["2 swaps · par 1 · your best 2"]
   tab.click("Undo")
-  expect tab.texts(css(".score")) == ["1 swap · par 1"] and tab.count(css(".met")) == 0
+  expect tab.texts(css(".score")) == ["1 swap · par 1 · your best 2"]
+    and tab.count(css(".met")) == 0
 }

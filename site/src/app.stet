@@ -1,9 +1,39 @@
+// The frame of the page, and the choice of what's on stage.
+import calls { CallError }
+import icons { Icon }
 import widgets/tooltips
 import ./act_screen { ActScreen }
+import ./acts { program }
+import ./playbill { Playbill }
+import ./progress
 
-view Page() {
+var shows_playbill = false
+
+view Frame(children: view()) {
   <div class="app dark">
-    <ActScreen index={0}/>
+    <header>
+      <p class="marquee"><img src="/club.svg" alt=""/>"Steal My Clubs"</p>
+      <nav>
+        <button class="ghost" on.click={@shows_playbill = true}>
+          <Icon name={icons.ticket}/>"Acts"
+        </button>
+      </nav>
+    </header>
+    children()
+    if @shows_playbill { <Playbill on.close={@shows_playbill = false}/> }
     <tooltips.Tooltips/>
   </div>
+}
+
+// The choice is in the query string, so that any host of static files can serve every address.
+view Show(act: Text = "") at "/" in Frame {
+  // This isn't live, or solving an act would whisk it away.
+  var opening_act = progress.first_unsolved() else 0
+  live index = program.find_where(candidate => candidate.id == act) else @opening_act
+
+  <ActScreen key={@index} index={@index} on.finale={@shows_playbill = true}/>
+}
+
+view NotFound(error: CallError) at else in Frame {
+  <main class="flow"><h1>{error.message}</h1><a href="/">"Back to the show"</a></main>
 }

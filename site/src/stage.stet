@@ -23,7 +23,7 @@ fn Glide.pose(self, number: Int, time: F64) -> Pose {
 }
 
 // The pattern may only change by swaps, which keep the number of clubs.
-pub view Stage(pattern: Pattern) {
+pub view Stage(pattern: Pattern, children: view()) {
   var glide = Glide { from: Routine(pattern), to: Routine(pattern), share: 1.0 }
 
   task follow_swaps {
@@ -64,6 +64,7 @@ pub view Stage(pattern: Pattern) {
       <Gloves/>
     </svg>
     <Controls/>
+    children()
   </section>
 }
 

@@ -5,8 +5,8 @@ import ./journeys { Journeys }
 import ./playback
 import ./stage { Stage }
 
-// `brief` says what the player is here to do.
-pub view Theater(edit attempt: Attempt, brief: view()) {
+// `brief` says what the player is here to do, and the children go over the stage.
+pub view Theater(edit attempt: Attempt, brief: view(), children: view()) {
   task open_the_show { playback.rewind() }
 
   <main class="theater">
@@ -15,7 +15,7 @@ pub view Theater(edit attempt: Attempt, brief: view()) {
       <Journeys pattern={@attempt.pattern()}/>
     </div>
     <div class="show">
-      <Stage pattern={@attempt.pattern()}/>
+      <Stage pattern={@attempt.pattern()}>children()</Stage>
       <Board attempt={edit @attempt}/>
     </div>
   </main>
