@@ -38,6 +38,11 @@ pub view ActScreen(index: Int, on.finale) {
       </p>
       <p class="tip">{@act.tip}</p>
     }
+    view tools() {
+      <button class="ghost" disabled={@is_solved} on.click={@attempt.hint(@act.goals, @act.par)}>
+        <Icon name={icons.lightbulb}/>"Hint"
+      </button>
+    }
     if @is_solved {
       <Applause act={@act} swaps={@attempt.swaps()}>
         if program.get(index + 1) is some(next) {

@@ -1,19 +1,27 @@
 // One go at a pattern: the swaps made so far, and the one that's half chosen.
 import extra/undo
 import ./circuits { share_circuit }
+import ./goals { Goal }
 import ./hands { Slot }
 import ./pattern { Pattern, Refusal }
+import ./solver { Swap, solve }
 
 type Position { pattern: Pattern, swaps: Int = 0 }
 
 // What the last thing that the player did came to.
-pub type News = split | joined | refused(Refusal)
+pub type News =
+  | split
+  | joined
+  | refused(Refusal)
+  | hint(swap: Swap, to_go: Int)
+  | strayed(limit: Int)
 
 pub type Attempt {
   start: Pattern,
   position: Position,
   history: undo.History<Position> = undo.History<Position>.new(),
   pub readonly picked: Slot? = none,
+  pub readonly hinted: List<Slot> = [],
   pub readonly news: News? = none,
 }
 
@@ -53,7 +61,21 @@ fn Attempt.move_to(edit self, take position: Position) {
   @let_go()
 }
 
+// Marks the first swap of a shortest way to meet the goals, if that takes at most `limit`.
+pub fn Attempt.hint(edit self, goals: [Goal], limit: Int) {
+  @let_go()
+  swaps = solve(@position.pattern, goals, limit) else {
+    @news = :strayed(limit)
+    return
+  }
+
+  swap = swaps.first() else return
+  @hinted = [swap.0, swap.1]
+  @news = :hint(swap, swaps.size)
+}
+
 pub fn Attempt.let_go(edit self) {
+  @hinted = []
   @picked = none
   @news = none
 }

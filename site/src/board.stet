@@ -5,7 +5,8 @@ import ./chart { Chart }
 import ./hands { Slot }
 import ./wording
 
-pub view Board(edit attempt: Attempt) {
+// The children go beside Undo.
+pub view Board(edit attempt: Attempt, children: view()) {
   var pointed: Slot? = none
 
   <section class="board panel">
@@ -13,6 +14,7 @@ pub view Board(edit attempt: Attempt) {
     <footer>
       <p class="commentary" role="status">{wording.commentary(@attempt, @pointed)}</p>
       <div class="tools">
+        children()
         <button class="ghost" disabled={not @attempt.can_undo()} on.click={@attempt.undo()}>
           <Icon name={icons.undo_2}/>"Undo"
         </button>

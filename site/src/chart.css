@@ -39,6 +39,7 @@ text { fill: var(--muted-foreground); font-size: 14px; text-anchor: middle; domi
 /* The ring is there even when it can't be seen, which makes the throw easier to hit. */
 .ring { fill: transparent; stroke-width: 1.5; }
 .offered .ring { stroke: #fff; }
+.hinted:not(.picked) .ring { stroke: #6ee7a2; stroke-width: 5; }
 .throw { outline: none; }
 .throw:focus-visible .ring { stroke: #fff; stroke-width: 4; stroke-dasharray: 14 6.4; }
 

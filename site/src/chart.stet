@@ -70,6 +70,7 @@ view Throw(attempt: Attempt, slot: Slot, dye: Dye, layout: Layout, on.pick, on.p
     class="repeats dye-{dye.name}"
     class.picked={@is_picked}
     class.offered={@is_offered}
+    class.hinted={attempt.hinted.has(slot)}
     class.refused={@is_refused}
     on.click={on.pick()}
     on.pointerenter={on.point()}

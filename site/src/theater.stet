@@ -5,8 +5,9 @@ import ./journeys { Journeys }
 import ./playback
 import ./stage { Stage }
 
-// `brief` says what the player is here to do, and the children go over the stage.
-pub view Theater(edit attempt: Attempt, brief: view(), children: view()) {
+// `brief` says what the player is here to do, `tools` goes beside Undo, and the children go over
+// the stage.
+pub view Theater(edit attempt: Attempt, brief: view(), tools: view(), children: view()) {
   task open_the_show { playback.rewind() }
 
   <main class="theater">
@@ -16,7 +17,7 @@ pub view Theater(edit attempt: Attempt, brief: view(), children: view()) {
     </div>
     <div class="show">
       <Stage pattern={@attempt.pattern()}>children()</Stage>
-      <Board attempt={edit @attempt}/>
+      <Board attempt={edit @attempt}>tools()</Board>
     </div>
   </main>
 }

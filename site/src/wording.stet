@@ -43,6 +43,10 @@ fn describe_news(pattern: Pattern, news: News) -> Text {
   match news {
     :split => "That split one circuit in two."
     :joined => "That joined two circuits into one."
+    :hint((a, b), to_go) =>
+      "Swap {throw_name(a)} with {throw_name(b)}. You’re {to_go.with_noun("swap", "swaps")} away."
+    :strayed(limit) =>
+      "It’s more than {limit.with_noun("swap", "swaps")} from here, so starting over is shorter."
     :refused(refusal) => describe_refusal(pattern, refusal)
   }
 }
