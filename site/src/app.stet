@@ -1,11 +1,14 @@
 // The frame of the page, and the choice of what's on stage.
 import calls { CallError }
 import icons { Icon }
+import widgets/toasts
 import widgets/tooltips
 import ./act_screen { ActScreen }
 import ./acts { program }
+import ./free_play { FreePlay }
 import ./playbill { Playbill }
 import ./progress
+import ./siteswap_link
 
 var shows_playbill = false
 
@@ -17,23 +20,37 @@ view Frame(children: view()) {
         <button class="ghost" on.click={@shows_playbill = true}>
           <Icon name={icons.ticket}/>"Acts"
         </button>
+        <a class="button ghost" href="/?pattern={free_play.default_pattern}">
+          <Icon name={icons.shuffle}/>"Free play"
+        </a>
       </nav>
     </header>
     children()
     if @shows_playbill { <Playbill on.close={@shows_playbill = false}/> }
+    <toasts.ToastList/>
     <tooltips.Tooltips/>
   </div>
 }
 
 // The choice is in the query string, so that any host of static files can serve every address.
-view Show(act: Text = "") at "/" in Frame {
+view Show(act: Text = "", pattern: Text = "") at "/" in Frame {
   // This isn't live, or solving an act would whisk it away.
   var opening_act = progress.first_unsolved() else 0
   live index = program.find_where(candidate => candidate.id == act) else @opening_act
 
-  <ActScreen key={@index} index={@index} on.finale={@shows_playbill = true}/>
+  if pattern.is_empty() {
+    <ActScreen key={@index} index={@index} on.finale={@shows_playbill = true}/>
+  } else if siteswap_link.read(pattern) is some(start) {
+    <FreePlay key={pattern} start={start}/>
+  } else {
+    <Dropped message="That pattern can’t be juggled here."/>
+  }
 }
 
 view NotFound(error: CallError) at else in Frame {
-  <main class="flow"><h1>{error.message}</h1><a href="/">"Back to the show"</a></main>
+  <Dropped message={error.message}/>
+}
+
+view Dropped(message: Str) {
+  <main class="flow"><h1>{message}</h1><a href="/">"Back to the show"</a></main>
 }

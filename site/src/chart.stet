@@ -68,6 +68,7 @@ view Throw(attempt: Attempt, slot: Slot, dye: Dye, layout: Layout, on.pick, on.p
 
   <g
     class="repeats dye-{dye.name}"
+    role="presentation"
     class.picked={@is_picked}
     class.offered={@is_offered}
     class.hinted={attempt.hinted.has(slot)}

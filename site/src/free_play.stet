@@ -1,0 +1,99 @@
+// Swapping with no goals, from a classic pattern or one that the player writes.
+import browser
+import icons { Icon }
+import router
+import widgets/menus
+import widgets/toasts
+import ./attempt { Attempt }
+import ./classics { Classic }
+import ./notation
+import ./pattern { Pattern }
+import ./siteswap_link
+import ./theater { Theater }
+
+pub const default_pattern = siteswap_link.encode(unrestricted(:three_count))
+
+// A classic under the highest ceiling that it can have.
+fn unrestricted(classic: Classic) -> Pattern {
+  siteswap_link.read(classic.siteswap) else panic("a classic can't be juggled")
+}
+
+pub view FreePlay(start: Pattern) {
+  var attempt = Attempt(start)
+
+  // Each pattern that's loaded gets a new theater, since it may have other beats and clubs.
+  var loads = 0
+
+  // The control that was used is replaced too, so its successor gets the focus.
+  fn load(pattern: Pattern, control: Str) {
+    @attempt = Attempt(pattern)
+    @loads += 1
+    router.replace("/?pattern={siteswap_link.encode(pattern)}")
+    Window.focus(control)
+  }
+
+  <title>"Free play · Steal My Clubs"</title>
+  <Theater key={@loads} attempt={edit @attempt}>
+    view brief() {
+      <hgroup>
+        <p class="eyebrow">"After the show"</p>
+        <h1>"Free play"</h1>
+        <p>"Swap your way to a pattern of your own, and send it to a friend."</p>
+      </hgroup>
+      <menus.Menu id="classics">
+        view label() { "Start from a classic" <Icon name={icons.chevron_down}/> }
+        for classic in Classic.all {
+          <menus.MenuItem on.click={load(unrestricted(classic), "classics")}>
+            {classic.title}
+          </menus.MenuItem>
+        }
+      </menus.Menu>
+      <SiteswapForm
+        key={notation.of_pattern(@attempt.pattern())}
+        pattern={@attempt.pattern()}
+        on.load={load(value, "siteswap")}
+      />
+    }
+    view tools() {
+      <button class="ghost" on.click={copy_link(@attempt.pattern())}>
+        <Icon name={icons.link}/>"Copy link"
+      </button>
+    }
+  </Theater>
+}
+
+view SiteswapForm(pattern: Pattern, on.load: Pattern) {
+  var text = notation.of_pattern(pattern)
+  live written = siteswap_link.read(@text)
+
+  <form on.submit={if @written is some(found) { on.load(found) }}>
+    <label>
+      "Or write a siteswap"
+      <input
+        id="siteswap"
+        spellcheck="false"
+        autocapitalize="off"
+        aria-invalid={@written is none}
+        value={edit @text}
+      />
+    </label>
+    if @written is none {
+      <small class="muted">
+        "Write 4, 6 or 8 throws for Ada, a | and as many for Bo. No two may land together, or be higher than 6 or the number of beats. There are 8 clubs at most."
+      </small>
+    }
+    if @written != pattern { <button disabled={@written is none}>"Juggle it"</button> }
+  </form>
+}
+
+action copy_link(pattern: Pattern) {
+  skip if running
+
+  here = window.location
+  link = "{here.origin}{here.pathname}?pattern={siteswap_link.encode(pattern)}"
+  if await Clipboard.write(link) {
+    toasts.show("Link copied.", kind: :success)
+  } else {
+    toasts.show("This browser wouldn’t copy it. The link is {link}", kind: :warning, duration: 0s)
+  }
+}
