@@ -43,6 +43,7 @@ test "a hint says when starting over is shorter" {
 test "following the hints wins every star" {
   set_time_limit(120s)
   tab = open_tab("/")
+  tab.click("Pause")
   for index, act in program {
     for _ in 0..act.par {
       tab.click("Hint")

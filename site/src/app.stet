@@ -6,11 +6,13 @@ import widgets/tooltips
 import ./act_screen { ActScreen }
 import ./acts { program }
 import ./free_play { FreePlay }
+import ./help { Help }
 import ./playbill { Playbill }
 import ./progress
 import ./siteswap_link
 
 var shows_playbill = false
+var shows_help = false
 
 view Frame(children: view()) {
   <div class="app dark">
@@ -23,10 +25,19 @@ view Frame(children: view()) {
         <a class="button ghost" href="/?pattern={free_play.default_pattern}">
           <Icon name={icons.shuffle}/>"Free play"
         </a>
+        <button
+          class="ghost icon"
+          aria-label="How to play"
+          data-tip="How to play"
+          on.click={@shows_help = true}
+        >
+          <Icon name={icons.circle_question_mark}/>
+        </button>
       </nav>
     </header>
     children()
     if @shows_playbill { <Playbill on.close={@shows_playbill = false}/> }
+    if @shows_help { <Help on.close={@shows_help = false}/> }
     <toasts.ToastList/>
     <tooltips.Tooltips/>
   </div>

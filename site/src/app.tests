@@ -1,0 +1,51 @@
+import test_tabs { css, open_tab }
+import ./playing { charted }
+
+with test_tabs
+
+test "the keyboard can swap, let go, undo and redo" {
+  tab = open_tab("/")
+  tab.press_in("Ada, beat 3", "enter")
+  tab.press("escape")
+  tab.press_in("Ada, beat 1", "enter")
+  tab.press("tab")
+  tab.press("space")
+  expect charted(tab) == "3p 3 3 3 3 3 | 3p 3 3 3 3 3"
+  tab.press("ctrl+z")
+  expect charted(tab) == "3 3 3 3 3 3 | 3 3 3 3 3 3"
+  tab.press("ctrl+shift+z")
+  expect tab.is_visible("Next act")
+}
+
+test "P pauses before anything has the focus, but not while a siteswap is typed" {
+  tab = open_tab("/")
+  tab.press("p")
+  expect tab.is_visible("Play")
+  tab.click("Free play")
+  tab.press_in("Or write a siteswap", "p")
+  expect tab.is_visible("Play")
+}
+
+test "reading the help doesn't drop a held throw" {
+  tab = open_tab("/")
+  tab.click("Ada, beat 1")
+  tab.click("How to play")
+  expect tab.is_visible("Let go of a throw")
+  tab.press("escape")
+  expect tab.count(css("dialog")) == 0 and tab.count(css(".picked")) == 1
+}
+
+test "the longest loop fits a phone" {
+  tab = open_tab("/?act=whats-yours-is-mine")
+  tab.resize(340, 700)
+  expect not tab.overflows_horizontally(css("html"))
+  expect tab.bounding_box("Bo, beat 8").width >= 30.0
+}
+
+test "random use breaks nothing" {
+  set_time_limit(120s)
+  tab = open_tab(each("/", "/?act=lucky-seven", "/?pattern=3p-3-3-3_3p-3-3-3"))
+  tab.set_frame_rate(4)
+  tab.click("Pause")
+  tab.run_random_steps(80)
+}
