@@ -142,7 +142,7 @@ pub const program: List<Act> = [
     id: "three-ring-circus",
     title: "Three-ring circus",
     story: "The ringmaster wants three shows at once, and all of them good.",
-    tip: "You may have to make too many circuits on the way.",
+    tip: "No one split will do. It takes two splits and a join.",
     start: Classic.chocolate_bar.under(4),
     goals: [:every_club_tours, :circuit_count(3)],
     par: 3,

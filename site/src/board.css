@@ -4,7 +4,7 @@ footer {
   display: flex;
   flex-wrap: wrap;
   align-items: center;
-  gap: 0 1rem;
+  gap: 0.25rem 1rem;
   padding: 0.4rem 0.6rem 0.4rem 1rem;
   border-top: 1px solid var(--border);
 }

@@ -21,6 +21,8 @@ text { fill: var(--muted-foreground); font-size: 14px; text-anchor: middle; domi
 .line.lit .ink { stroke-width: 5.5; }
 .preview { fill: none; stroke: #fff; stroke-width: 3; stroke-dasharray: 1 7; stroke-linecap: round; }
 
+.start-mark { fill: var(--dye); stroke: var(--panel); stroke-width: 2; pointer-events: none; }
+
 .playhead line { stroke: #fff4; }
 .playhead circle { fill: var(--foreground); stroke: var(--panel); stroke-width: 1.5; }
 .playhead .gold { fill: var(--gold); stroke: #fff; }

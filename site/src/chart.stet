@@ -2,6 +2,7 @@
 import ./attempt { Attempt }
 import ./chart_layout { Layout, heading_height }
 import ./clubs { Club, Dye, clubs_of, dye_of }
+import ./goals { Prize }
 import ./hands { Juggler, Slot, beat_of, hand_of }
 import ./notation
 import ./pattern { Pattern }
@@ -56,6 +57,7 @@ pub view Chart(attempt: Attempt, edit pointed: Slot?, on.pick: Slot) {
         on.leave={if @pointed == slot { @pointed = none }}
       />
     }
+    for prize in Prize.all { <StartMark prize={prize} layout={@layout}/> }
     <Margins layout={@layout}/>
   </svg>
 }
@@ -106,6 +108,16 @@ view Disc(center: Point, text: Str) {
     <circle class="disc" r="19"/>
     <text>{text}</text>
   </g>
+}
+
+// Shows where a prize sets off, which color alone can't once the two share a circuit.
+view StartMark(prize: Prize, layout: Layout) {
+  live center = layout.spot(prize.start).moved(0.0, if prize.owner == :ada { -24.0 } else { 24.0 })
+
+  <path
+    class="start-mark dye-{prize.name}"
+    d="M {@center.svg()} m 0 -10 l 8 10 l -8 10 l -8 -10 Z"
+  />
 }
 
 // The two lines that the swap would draw.

@@ -11,9 +11,11 @@ pub const heading_height = 30.0
 const row_gap = 116.0
 const padding = 12.0
 
-// A phone gives up most of the margins, to keep the throws large enough to tap.
+// A phone gives up most of the margins, to keep the throws large enough to tap. A short loop
+// gets wider ones, or its arcs would be too flat to tell apart.
 pub fn Layout.fitting(pattern: Pattern, window_width: Int) -> Layout {
-  (width, margin) = if window_width < 700 { (500.0, 36.0) } else { (1000.0, 160.0) }
+  wide_margin = if pattern.beats == 4 { 230.0 } else { 160.0 }
+  (width, margin) = if window_width < 700 { (500.0, 36.0) } else { (1000.0, wide_margin) }
   Layout { width, margin, beats: pattern.beats, ceiling: pattern.ceiling }
 }
 

@@ -20,6 +20,7 @@ li.now { background: #fff; color: var(--background); }
 .legend { display: grid; gap: 0.3rem; margin-top: auto; color: var(--muted-foreground); font-size: 0.85rem; }
 .legend p { display: flex; align-items: center; gap: 0.6rem; margin: 0; }
 .legend b { display: grid; place-items: center; width: 1.8rem; height: 1.8rem; border: 2px solid #6f6288; border-radius: 50%; color: var(--foreground); }
+.legend .start { border: none; color: var(--gold); font-size: 1.1rem; }
 
 .facts { display: flex; margin: 0; padding-top: 0.75rem; border-top: 1px solid var(--border); }
 .facts div { display: block; flex: 1; text-align: center; }

@@ -44,5 +44,6 @@ view Legend() {
   <div class="legend">
     <p><b>"3"</b>"lands 3 beats later"</p>
     <p><b>"3p"</b>"does too, but is passed across"</p>
+    <p><b class="start">"◆"</b>"is where a prize club sets off"</p>
   </div>
 }

@@ -1,4 +1,4 @@
-.stage { position: relative; flex: 1; min-height: min(19rem, 58vw); overflow: hidden; }
+.stage { position: relative; flex: 1; min-height: min(15rem, 58vw); overflow: hidden; }
 .scene { position: absolute; inset: 0; width: 100%; height: 100%; }
 
 .gold { --prize: var(--gold); }
@@ -23,4 +23,8 @@
   background: #140d1fc0;
 }
 
-.controls input { width: 5rem; }
+.controls input { width: min(5rem, 12vw); }
+
+@media (width < 1000px) {
+  .stage { min-height: min(22rem, 58vw); }
+}

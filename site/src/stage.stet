@@ -72,7 +72,7 @@ view ClubShape(pose: Pose) {
   <g class="club" transform="translate({pose.center.svg()}) rotate({pose.angle.round()})">
     <path class="handle" d="M -2.8 0 L -1.7 25 H 1.7 L 2.8 0 Z"/>
     <path class="body" d="M -2.8 2 C -10 -12 -8.5 -19 -3.5 -30 H 3.5 C 8.5 -19 10 -12 2.8 2 Z"/>
-    <path class="band" d="M -6.7 -8 Q -8 -13 -7.2 -19 H 7.2 Q 8 -13 6.7 -8 Z"/>
+    <path class="band" d="M -7.4 -11 V -17 H 7.4 V -11 Z"/>
     <circle class="band" cy="26" r="3.2"/>
   </g>
 }
