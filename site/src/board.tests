@@ -63,7 +63,7 @@ test "Undo drops a half-made swap, and takes back Start over too" {
   expect charted(tab) == cascades and tab.count(css(".picked")) == 0
   tab.click("Redo")
   tab.click("Start over")
-  expect charted(tab) == cascades
+  expect charted(tab) == cascades and tab.is_visible("0 swaps")
   tab.click("Undo")
   expect charted(tab) == "4 2 3 3 3 3 | 3 3 3 3 3 3"
 }
@@ -74,4 +74,17 @@ test "a throw's repeat in the margin picks that throw" {
   tab.click("Ada, beat 6")
   tab.click(css(".dye-gold .echo"))
   expect charted(tab) == "2 3 3 3 3 4 | 3 3 3 3 3 3"
+}
+
+// Beats 1, 2, 4 and 5 are at x = 216.7, 330, 556.7 and 670. Ada's row is at y = 118 and Bo's
+// at 234.
+test "the preview and then the chart draw each throw to the other's landing" {
+  lines = ["M 216.7 118 C 367.8 176 518.9 176 670 234", "M 330 234 C 405.6 176 481.1 176 556.7 118"]
+  tab = open_tab("/")
+  tab.click("Ada, beat 1")
+  tab.hover("Bo, beat 2")
+  expect lines.all(line => tab.count(css(".preview[d*='{line}']")) == 1)
+  expect lines.all(line => tab.count(css(".ink[d*='{line}']")) == 0)
+  tab.click("Bo, beat 2")
+  expect lines.all(line => tab.count(css(".dye-gold .ink[d*='{line}']")) == 1)
 }
