@@ -46,7 +46,7 @@ pub proof fn stays_on_circuit(pattern: Pattern, start: Slot, throws: Int) {
     stays_on_circuit(pattern, start, throws - 1)
     circuit = circuit_from(pattern, start)
     if circuit.find(slot_after(pattern, start, throws - 1)) is some(before) {
-      prove slot_after(pattern, start, throws) == slot_after(pattern, start, before + 1)
+      // The club moves on to the next slot of its circuit, or from the last back to the first.
       prove slot_after(pattern, start, throws)
         == circuit[if before + 1 < circuit.size { before + 1 } else { 0 }]
     }
