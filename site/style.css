@@ -2,14 +2,15 @@
 
 @palette { color: #ffc83d }
 
+/* The tent is always dark. The light halves are for paper, where the look turns light. */
 :root {
   color-scheme: dark;
-  --background: #140d1f;
-  --panel: #1f162f;
-  --card: #1f162f;
-  --popover: #261b3a;
-  --foreground: #f8efe2;
-  --muted-foreground: #b7aac9;
+  --background: light-dark(#fff, #140d1f);
+  --panel: var(--card);
+  --card: light-dark(#fff, #1f162f);
+  --popover: light-dark(#fff, #261b3a);
+  --foreground: light-dark(#111, #f8efe2);
+  --muted-foreground: light-dark(#111, #b7aac9);
   --border: #3a2d52;
   --radius: 10px;
   --font-size: 0.94rem;
