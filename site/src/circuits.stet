@@ -1,5 +1,6 @@
 // Where the clubs go. Followed for long enough, a club comes back to the throw that it began with,
 // and the throws on the way are its circuit.
+import ./endless { every_lap_is_alike, place_of, turn_after }
 import ./hands { Slot }
 import ./pattern { Pattern }
 
@@ -9,6 +10,17 @@ pub spec fn slot_after(pattern: Pattern, start: Slot, throws: Int) -> Slot {
   claim result < pattern.size()
 
   if throws <= 0 { start } else { pattern.next(slot_after(pattern, start, throws - 1)) }
+}
+
+// Going round the loop a slot at a time follows the club to where its throws really land.
+pub proof fn follows_the_landings(pattern: Pattern, start: Slot, throws: Int) {
+  require start < pattern.size()
+  claim slot_after(pattern, start, throws) == place_of(pattern, turn_after(pattern, start, throws))
+
+  if throws > 0 {
+    follows_the_landings(pattern, start, throws - 1)
+    every_lap_is_alike(pattern, turn_after(pattern, start, throws - 1))
+  }
 }
 
 // The slots that a club goes through from `start`, in order, until it's back there.

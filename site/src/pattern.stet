@@ -48,10 +48,20 @@ pub fn Pattern.slots(self) -> List<Slot> { List.filled_by(@size(), slot => slot)
 
 pub fn Pattern.height(self, slot: Slot) -> Int { beat_of(@landings[slot]) - beat_of(slot) }
 
-pub fn Pattern.is_pass(self, slot: Slot) -> Bool { juggler_of(@landings[slot]) != juggler_of(slot) }
+pub fn Pattern.is_pass(self, slot: Slot) -> Bool {
+  require slot < @size()
+  claim never panics
+
+  juggler_of(@landings[slot]) != juggler_of(slot)
+}
 
 // The slot of the loop from which this slot's club is thrown next.
-pub fn Pattern.next(self, slot: Slot) -> Slot { in_loop(@landings[slot], @size()) }
+pub fn Pattern.next(self, slot: Slot) -> Slot {
+  require slot < @size()
+  claim never panics
+
+  in_loop(@landings[slot], @size())
+}
 
 // Each club crosses from one lap into the next exactly once.
 pub fn Pattern.club_count(self) -> Int { @landings.count(landing => landing >= 2 * @beats) }
