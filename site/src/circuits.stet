@@ -1,8 +1,10 @@
 // Where the clubs go. Followed for long enough, a club comes back to the throw that it began with,
 // and the throws on the way are its circuit.
-import ./endless { every_lap_is_alike, place_of, turn_after }
+import ./endless { comes_to, every_lap_is_alike, leads_a_circuit, place_of, turn_after }
 import ./hands { Slot }
 import ./pattern { Pattern }
+
+part proofs/circuits
 
 // The slot that a club is in once it has been thrown `throws` times.
 pub spec fn slot_after(pattern: Pattern, start: Slot, throws: Int) -> Slot {
@@ -26,10 +28,11 @@ pub proof fn follows_the_landings(pattern: Pattern, start: Slot, throws: Int) {
 // The slots that a club goes through from `start`, in order, until it's back there.
 pub fn circuit_from(pattern: Pattern, start: Slot) -> List<Slot> {
   require start < pattern.size()
-  claim result.size > 0 and result.all_distinct(slot => slot)
+  claim 0 < result.size <= pattern.size() and result.all_distinct(slot => slot)
   claim every throws, slot in result { slot == slot_after(pattern, start, throws) }
   claim slot_after(pattern, start, result.size) == start
   claim terminates
+  claim never panics
 
   var circuit: List<Slot> = [start]
   var slot = pattern.next(start)
@@ -65,10 +68,42 @@ pub proof fn stays_on_circuit(pattern: Pattern, start: Slot, throws: Int) {
   }
 }
 
+// A club's circuit is exactly the throws that it will ever make.
+pub proof fn circuit_is_where_it_goes(pattern: Pattern, start: Slot, slot: Slot) {
+  require start < pattern.size()
+  claim circuit_from(pattern, start).has(slot) == comes_to(pattern, start, slot)
+
+  prove every throws: Int {
+    slot_after(pattern, start, throws) == place_of(pattern, turn_after(pattern, start, throws))
+      and circuit_from(pattern, start).has(slot_after(pattern, start, throws))
+  } by {
+    follows_the_landings(pattern, start, throws)
+    stays_on_circuit(pattern, start, throws)
+  }
+}
+
+pub spec fn is_circuit(pattern: Pattern, slots: [Slot]) -> Bool {
+  slots.size > 0 and slots[0] < pattern.size() and slots == circuit_from(pattern, slots[0])
+}
+
 // Every circuit once, in the order of their first slots.
 pub fn all_circuits(pattern: Pattern) -> List<List<Slot>> {
+  claim every circuit in result { is_circuit(pattern, circuit) }
+  claim every slot in 0..pattern.size() { result.count(circuit => circuit.has(slot)) == 1 }
+  claim result.size == range_list(0, pattern.size()).count(slot => leads_a_circuit(pattern, slot))
+  claim never panics
+  claim terminates
+
   var circuits = List<List<Slot>>()
-  for slot in pattern.slots() {
+  for slot in 0..pattern.size() {
+    invariant every circuit in circuits { is_circuit(pattern, circuit) }
+    invariant every other in 0..pattern.size() {
+      circuits.count(circuit => circuit.has(other)) == Int(has_slot_before(pattern, other, slot))
+    }
+
+    invariant circuits.size == range_list(0, slot).count(first => leads_a_circuit(pattern, first))
+
+    proof one_more_slot(pattern, slot)
     if not circuits.any(circuit => circuit.has(slot)) { circuits.push(circuit_from(pattern, slot)) }
   }
 
@@ -76,7 +111,12 @@ pub fn all_circuits(pattern: Pattern) -> List<List<Slot>> {
 }
 
 // Swapping two throws splits their circuit if they share one, and otherwise joins their circuits.
-pub fn share_circuit(pattern: Pattern, a: Slot, b: Slot) -> Bool { circuit_from(pattern, a).has(b) }
+pub fn share_circuit(pattern: Pattern, a: Slot, b: Slot) -> Bool {
+  require a < pattern.size()
+  claim result == comes_to(pattern, a, b) by { circuit_is_where_it_goes(pattern, a, b) }
+
+  circuit_from(pattern, a).has(b)
+}
 
 // The laps that a club takes to get round a circuit, which is also how many clubs are on it.
 pub fn lap_count(pattern: Pattern, circuit: [Slot]) -> Int {

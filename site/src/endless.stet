@@ -46,6 +46,18 @@ pub spec fn turn_after(pattern: Pattern, start: Slot, throws: Int) -> Int {
   if throws <= 0 { start } else { catch_of(pattern, turn_after(pattern, start, throws - 1)) }
 }
 
+// Whether the club that's thrown from `start` is ever thrown from `slot`, in any lap.
+pub spec fn comes_to(pattern: Pattern, start: Slot, slot: Slot) -> Bool {
+  any throws: Int {
+    place_of(pattern, turn_after(pattern, start, throws)) == slot
+  }
+}
+
+// Whether this slot's club is never thrown from an earlier one. Each circuit has one such slot.
+pub spec fn leads_a_circuit(pattern: Pattern, slot: Slot) -> Bool {
+  every earlier in 0..slot { not comes_to(pattern, slot, earlier) }
+}
+
 // Two different throws are never caught by one hand on one beat.
 pub proof fn one_catch_a_beat(pattern: Pattern, a: Size, b: Size, hand: Hand) {
   require a != b
