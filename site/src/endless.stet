@@ -58,6 +58,22 @@ pub spec fn leads_a_circuit(pattern: Pattern, slot: Slot) -> Bool {
   every earlier in 0..slot { not comes_to(pattern, slot, earlier) }
 }
 
+pub spec fn is_ever_in(pattern: Pattern, start: Slot, hand: Hand) -> Bool {
+  any throws: Int { is_turn_of(hand, turn_after(pattern, start, throws)) }
+}
+
+// How many of a club's first `throws` throws are caught by this juggler.
+pub spec fn catches_in(pattern: Pattern, start: Slot, throws: Int, juggler: Juggler) -> Int {
+  if throws <= 0 { return 0 }
+  catches_in(pattern, start, throws - 1, juggler)
+    + Int(juggler_on(turn_after(pattern, start, throws)) == juggler)
+}
+
+pub spec fn passes_in(pattern: Pattern, lap: Size) -> Int {
+  size = pattern.landings.size
+  range_list(0, size).count(slot => is_passed_on(pattern, lap * size + slot))
+}
+
 // Two different throws are never caught by one hand on one beat.
 pub proof fn one_catch_a_beat(pattern: Pattern, a: Size, b: Size, hand: Hand) {
   require a != b

@@ -1,12 +1,22 @@
 // What a puzzle can ask for. Each goal is judged over whole circuits, which may take many laps.
-import ./circuits { all_circuits, circuit_from, share_circuit, slot_after, stays_on_circuit }
+import ./circuits { all_circuits, circuit_from, share_circuit, slot_after }
+import ./endless {
+  catches_in, comes_to, is_ever_in, is_passed_on, juggler_on, leads_a_circuit, passes_in, place_of,
+  turn_after,
+}
 import ./hands { Hand, Juggler, Side, Slot, hand_of, juggler_of }
 import ./pattern { Pattern }
+
+part proofs/goals
 
 // Each juggler opens the pattern with a prize club, whatever swaps have been made.
 pub table Prize | title: Str | owner: Juggler | start: Slot {
   gold          | "Gold"     | :ada           | 0
   ruby          | "Ruby"     | :bo            | 1
+}
+
+claim every prize: Prize {
+  prize.start / 2 == 0 and juggler_on(prize.start) == prize.owner
 }
 
 pub type Goal =
@@ -21,7 +31,62 @@ pub type Goal =
   | circuit_count(count: Size)
   | pass_count(count: Size)
 
+// The verdict of someone who watched the show for ever.
+pub spec fn Goal.is_seen_in(self, pattern: Pattern) -> Bool {
+  match self {
+    :reaches(prize, hand) => is_ever_in(pattern, prize.start, hand)
+    :tours(prize) => every hand: Hand { is_ever_in(pattern, prize.start, hand) }
+    :avoids(prize, side) => every hand: Hand {
+      hand.side != side or not is_ever_in(pattern, prize.start, hand)
+    }
+    :stays_home(prize) => every hand: Hand {
+      hand.juggler == prize.owner or not is_ever_in(pattern, prize.start, hand)
+    }
+    :always_passed(prize) => every throws: Int {
+      is_passed_on(pattern, turn_after(pattern, prize.start, throws))
+    }
+    // The score is taken each time that the club is back where it began.
+    :stolen(prize, times) => every throws: Size {
+      if place_of(pattern, turn_after(pattern, prize.start, throws)) == prize.start {
+        is_stolen_after(pattern, prize, times, throws)
+      }
+    }
+    :prizes_apart => every slot: Slot {
+      not (comes_to(pattern, Prize.gold.start, slot) and comes_to(pattern, Prize.ruby.start, slot))
+    }
+    :every_club_tours => every start in 0..pattern.landings.size {
+      every hand: Hand { is_ever_in(pattern, start, hand) }
+    }
+    :circuit_count(count) =>
+      range_list(0, pattern.landings.size).count(slot => leads_a_circuit(pattern, slot)) == count
+    :pass_count(count) => every lap: Size { passes_in(pattern, lap) == count }
+  }
+}
+
+spec fn is_stolen_after(pattern: Pattern, prize: Prize, times: u8, throws: Int) -> Bool {
+  thief = if prize.owner == :ada { Juggler.bo } else { Juggler.ada }
+  catches_in(pattern, prize.start, throws, thief)
+    >= times * catches_in(pattern, prize.start, throws, prize.owner)
+}
+
 pub fn Goal.is_met(self, pattern: Pattern) -> Bool {
+  claim result == @is_seen_in(pattern)
+  claim never panics
+  claim terminates
+
+  proof {
+    match self {
+      :reaches(prize, _) | :tours(prize) | :avoids(prize, _) | :stays_home(prize) =>
+        circuit_shows_every_visit(pattern, prize.start)
+      :always_passed(prize) => circuit_shows_every_throw(pattern, prize.start)
+      :stolen(prize, times) => one_trip_settles_a_theft(pattern, prize, times)
+      :prizes_apart => circuits_meet_or_never_do(pattern, Prize.gold.start, Prize.ruby.start)
+      :every_club_tours => circuits_show_every_tour(pattern)
+      :circuit_count(_) => {}
+      :pass_count(_) => one_lap_shows_every_pass(pattern)
+    }
+  }
+
   match self {
     :reaches(prize, hand) => visits(prize.circuit(pattern), hand)
     :tours(prize) => visits_every_hand(prize.circuit(pattern))
@@ -37,7 +102,11 @@ pub fn Goal.is_met(self, pattern: Pattern) -> Bool {
   }
 }
 
-pub fn are_met(goals: [Goal], pattern: Pattern) -> Bool { goals.all(goal => goal.is_met(pattern)) }
+pub fn are_met(goals: [Goal], pattern: Pattern) -> Bool {
+  claim result == every goal in goals { goal.is_seen_in(pattern) }
+
+  goals.all(goal => goal.is_met(pattern))
+}
 
 pub fn Prize.circuit(self, pattern: Pattern) -> List<Slot> { circuit_from(pattern, @start) }
 
@@ -51,46 +120,8 @@ pub fn visits(circuit: [Slot], hand: Hand) -> Bool { circuit.any(slot => hand_of
 pub fn visits_every_hand(circuit: [Slot]) -> Bool { Hand.all.all(hand => visits(circuit, hand)) }
 
 pub fn passes_among(slots: [Slot], pattern: Pattern) -> Int {
+  require every slot in slots { slot < pattern.size() }
+  claim never panics
+
   slots.count(slot => pattern.is_pass(slot))
-}
-
-// Whether the club is ever in this hand, if the jugglers go on for ever.
-spec fn is_ever_in(pattern: Pattern, prize: Prize, hand: Hand) -> Bool {
-  any throws: Int { hand_of(slot_after(pattern, prize.start, throws)) == hand }
-}
-
-proof fn one_circuit_shows_every_visit(pattern: Pattern, prize: Prize, hand: Hand) {
-  claim visits(prize.circuit(pattern), hand) == is_ever_in(pattern, prize, hand)
-
-  prove every throws: Int {
-    prize.circuit(pattern).has(slot_after(pattern, prize.start, throws))
-  } by {
-    stays_on_circuit(pattern, prize.start, throws)
-  }
-}
-
-// A goal about where a prize club goes gets the verdict that watching for ever would give.
-pub proof fn verdicts_hold_for_ever(pattern: Pattern, prize: Prize, wanted: Hand, side: Side) {
-  claim Goal.reaches(prize, wanted).is_met(pattern) == is_ever_in(pattern, prize, wanted)
-  claim Goal.tours(prize).is_met(pattern) == every hand: Hand { is_ever_in(pattern, prize, hand) }
-  claim Goal.avoids(prize, side).is_met(pattern)
-    == every hand: Hand { hand.side != side or not is_ever_in(pattern, prize, hand) }
-  claim Goal.stays_home(prize).is_met(pattern) == every hand: Hand {
-    hand.juggler == prize.owner or not is_ever_in(pattern, prize, hand)
-  }
-
-  claim Goal.always_passed(prize).is_met(pattern)
-    == every throws: Int { pattern.is_pass(slot_after(pattern, prize.start, throws)) }
-
-  prove every hand: Hand {
-    visits(prize.circuit(pattern), hand) == is_ever_in(pattern, prize, hand)
-  } by {
-    one_circuit_shows_every_visit(pattern, prize, hand)
-  }
-
-  prove every throws: Int {
-    prize.circuit(pattern).has(slot_after(pattern, prize.start, throws))
-  } by {
-    stays_on_circuit(pattern, prize.start, throws)
-  }
 }
