@@ -110,12 +110,33 @@ pub fn all_circuits(pattern: Pattern) -> List<List<Slot>> {
   circuits
 }
 
-// Swapping two throws splits their circuit if they share one, and otherwise joins their circuits.
 pub fn share_circuit(pattern: Pattern, a: Slot, b: Slot) -> Bool {
   require a < pattern.size()
   claim result == comes_to(pattern, a, b) by { circuit_is_where_it_goes(pattern, a, b) }
 
   circuit_from(pattern, a).has(b)
+}
+
+// Swapping two throws splits their circuit if they share one, and otherwise joins their circuits.
+// No throw comes into those circuits or leaves them, and every other circuit stays as it was.
+pub proof fn swap_splits_or_joins(before: Pattern, a: Slot, b: Slot, after: Pattern, other: Slot) {
+  require a < before.size() and b < before.size() and other < before.size()
+  require before.swapped(a, b) == after
+
+  spec is_involved = share_circuit(before, other, a) or share_circuit(before, other, b)
+  claim share_circuit(after, a, b) == not share_circuit(before, a, b)
+  claim is_involved == (share_circuit(after, other, a) or share_circuit(after, other, b))
+  claim is_involved or circuit_from(after, other) == circuit_from(before, other)
+
+  prove have_traded(before, after, a, b) and have_traded(after, before, a, b)
+  if circuit_from(before, a).has(b) {
+    trade_splits(before, after, a, b)
+  } else {
+    trade_joins(before, after, a, b)
+  }
+
+  trade_leaves_others(before, after, a, b, other)
+  trade_leaves_others(after, before, a, b, other)
 }
 
 // The laps that a club takes to get round a circuit, which is also how many clubs are on it.

@@ -120,6 +120,7 @@ pub fn Pattern.swapped(self, a: Slot, b: Slot) -> Pattern fails Refusal {
   }
 
   claim if succeeds { result.club_count() == @club_count() }
+  claim never panics
 
   if a == b { fail Refusal.same_throw }
   shift = @partner_shift(a, b)
@@ -128,6 +129,13 @@ pub fn Pattern.swapped(self, a: Slot, b: Slot) -> Pattern fails Refusal {
   landings[a] = @landings[b] + shift
   landings[b] = @landings[a] - shift
   Pattern { ..self, landings }
+}
+
+pub proof fn swapping_again_undoes_it(pattern: Pattern, a: Slot, b: Slot) {
+  require a < pattern.size() and b < pattern.size()
+  claim if pattern.swapped(a, b) returns once {
+    once.swapped(a, b) == pattern and pattern.swapped(b, a) == once
+  }
 }
 
 // However long the pattern runs, two different throws never land in one hand on one beat.

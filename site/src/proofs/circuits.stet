@@ -78,3 +78,93 @@ proof fn one_more_slot(pattern: Pattern, slot: Slot) {
     same_from_anywhere(pattern, slot, other, earlier)
   }
 }
+
+// All that a swap means for the circuits: `a` and `b` lead to where each other used to.
+spec fn have_traded(before: Pattern, after: Pattern, a: Slot, b: Slot) -> Bool {
+  after.size() == before.size()
+    and a != b
+    and a < before.size()
+    and b < before.size()
+    and after.next(a) == before.next(b)
+    and after.next(b) == before.next(a)
+    and every slot in 0..before.size() {
+      slot == a or slot == b or after.next(slot) == before.next(slot)
+    }
+}
+
+// The club from `a` goes all the way round the circuit of `b`, and so comes to `b`.
+proof fn trade_joins(before: Pattern, after: Pattern, a: Slot, b: Slot) {
+  require have_traded(before, after, a, b) and not circuit_from(before, a).has(b)
+  claim circuit_from(after, a).has(b)
+
+  circuit = circuit_from(before, b)
+  if circuit.has(a) { same_from_anywhere(before, b, a, b) }
+  takes_over_the_route(before, after, a, b, circuit.size)
+  stays_on_circuit(after, a, circuit.size)
+}
+
+// The club from `a` takes the old route from `b` back to `a`, which doesn't pass `b` again.
+proof fn trade_splits(before: Pattern, after: Pattern, a: Slot, b: Slot) {
+  require have_traded(before, after, a, b) and circuit_from(before, a).has(b)
+  claim not circuit_from(after, a).has(b)
+
+  same_from_anywhere(before, a, b, a)
+  if circuit_from(before, b).find(a) is some(home) {
+    takes_over_the_route(before, after, a, b, home)
+    if circuit_from(after, a).find(b) is some(there) {
+      if there <= home {
+        takes_over_the_route(before, after, a, b, there)
+      } else {
+        prove circuit_from(after, a)[home] == circuit_from(after, a)[0]
+      }
+    }
+  }
+}
+
+proof fn takes_over_the_route(before: Pattern, after: Pattern, a: Slot, b: Slot, throws: Size) {
+  require have_traded(before, after, a, b) and 1 <= throws <= circuit_from(before, b).size
+  require every step in 1..throws { circuit_from(before, b)[step] != a }
+  claim slot_after(after, a, throws) == slot_after(before, b, throws)
+
+  if throws > 1 {
+    takes_over_the_route(before, after, a, b, throws - 1)
+    prove circuit_from(before, b)[throws - 1] != circuit_from(before, b)[0]
+  }
+}
+
+proof fn trade_leaves_others(before: Pattern, after: Pattern, a: Slot, b: Slot, start: Slot) {
+  require have_traded(before, after, a, b) and start < before.size()
+
+  spec circuit = circuit_from(before, start)
+  claim circuit.has(a) or circuit.has(b) or circuit_from(after, start) == circuit
+
+  if not circuit.has(a) and not circuit.has(b) {
+    prove every throws: Size {
+      slot_after(after, start, throws) == slot_after(before, start, throws)
+    } by {
+      keeps_its_route(before, after, a, b, start, throws)
+    }
+
+    now = circuit_from(after, start)
+    if now.size < circuit.size { prove circuit[now.size] == circuit[0] }
+    if circuit.size < now.size { prove now[circuit.size] == now[0] }
+  }
+}
+
+proof fn keeps_its_route(
+  before: Pattern,
+  after: Pattern,
+  a: Slot,
+  b: Slot,
+  start: Slot,
+  throws: Size,
+) {
+  require have_traded(before, after, a, b) and start < before.size()
+  require not circuit_from(before, start).has(a) and not circuit_from(before, start).has(b)
+  claim slot_after(after, start, throws) == slot_after(before, start, throws)
+
+  if throws > 0 {
+    keeps_its_route(before, after, a, b, start, throws - 1)
+    stays_on_circuit(before, start, throws - 1)
+  }
+}
