@@ -74,6 +74,11 @@ pub spec fn passes_in(pattern: Pattern, lap: Size) -> Int {
   range_list(0, size).count(slot => is_passed_on(pattern, lap * size + slot))
 }
 
+// Whether no earlier throw lands on this turn, so that it takes a club which hasn't yet been seen.
+pub spec fn needs_a_new_club(pattern: Pattern, turn: Int) -> Bool {
+  every earlier in 0..turn { catch_of(pattern, earlier) != turn }
+}
+
 // Two different throws are never caught by one hand on one beat.
 pub proof fn one_catch_a_beat(pattern: Pattern, a: Size, b: Size, hand: Hand) {
   require a != b

@@ -34,11 +34,18 @@ fn in_loop(landing: Slot, size: Size) -> Slot {
 
 // Returns none if those throws can't be juggled.
 pub fn Pattern.of(landings: [Slot], ceiling: Int) -> Pattern? {
+  claim if result is some(pattern) { pattern.landings == landings and pattern.ceiling == ceiling }
+
   beats = try Beats.of(landings.size / 2)
   if landings.size != 2 * beats or ceiling > beats { return none }
   heights_fit = every slot, landing in landings { 1 <= beat_of(landing) - beat_of(slot) <= ceiling }
   if not heights_fit or not are_distinct_in_loop(landings) { return none }
   Pattern { beats, ceiling, landings }
+}
+
+// None that can be juggled is turned away.
+pub proof fn every_pattern_is_accepted(pattern: Pattern) {
+  claim Pattern.of(pattern.landings, pattern.ceiling) == pattern
 }
 
 // The number of throws in one lap.
