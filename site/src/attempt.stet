@@ -1,12 +1,13 @@
 // One go at a pattern: the swaps made so far, and the one that's half chosen.
 import extra/undo
-import ./circuits { share_circuit }
+import ./circuits { share_circuit, swap_splits_or_joins }
 import ./goals { Goal }
 import ./hands { Slot }
-import ./pattern { Pattern, Refusal }
+import ./pattern { Pattern, Refusal, can_swap }
 import ./solver { Swap, solve }
 
 type Position { pattern: Pattern, swaps: Int = 0 }
+  claim @swaps >= 0
 
 // What the last thing that the player did came to.
 pub type News =
@@ -24,8 +25,11 @@ pub type Attempt {
   pub readonly hinted: List<Slot> = [],
   pub readonly news: News? = none,
 }
+  claim if @picked is some(slot) { slot < @position.pattern.size() }
 
 pub fn Attempt.new(start: Pattern) -> Attempt {
+  claim result.pattern() == start and result.swaps() == 0
+
   Attempt { start, position: Position { pattern: start } }
 }
 
@@ -36,12 +40,31 @@ pub fn Attempt.can_redo(self) -> Bool { @history.can_redo() }
 
 // The pattern that picking this slot would make, if that swap is on offer.
 pub fn Attempt.offer(self, slot: Slot) -> Pattern? {
+  require slot < @pattern().size()
+  claim (result is not none) == (@picked is some(first) and can_swap(@pattern(), first, slot))
+  claim if result is some(pattern) and @picked is some(first) {
+    @pattern().swapped(first, slot) == pattern
+  }
+
   @position.pattern.swapped(try @picked, slot) catch _ { return none }
 }
 
 // The first pick holds a throw, and the second swaps with it. A refused swap keeps hold of the
 // first.
 pub fn Attempt.pick(edit self, slot: Slot) {
+  require slot < @pattern().size()
+
+  // A pick makes just the swap that was on offer, which counts as one. Any other pick is free.
+  claim @position == match (old self).offer(slot) {
+    some(pattern) => Position { pattern, swaps: old @swaps() + 1 }
+    none => old @position
+  }
+
+  // The news of a swap is what it did to the circuits.
+  claim if old @picked is some(first) and can_swap(old @pattern(), first, slot) {
+    @news == if share_circuit(old @pattern(), first, slot) { News.split } else { News.joined }
+  }
+
   @news = none
   match @picked {
     none => @picked = slot
@@ -52,17 +75,20 @@ pub fn Attempt.pick(edit self, slot: Slot) {
 
 fn Attempt.swap(edit self, a: Slot, b: Slot) {
   pattern = @position.pattern.swapped(a, b)
+  proof swap_splits_or_joins(@position.pattern, a, b, pattern, a)
   @move_to(Position { pattern, swaps: @swaps() + 1 })
   @news = if share_circuit(pattern, a, b) { :joined } else { :split }
 }
 
 fn Attempt.move_to(edit self, take position: Position) {
-  @history.record(replace(edit @position, position))
   @let_go()
+  @history.record(replace(edit @position, position))
 }
 
 // Marks the first swap of a shortest way to meet the goals, if that takes at most `limit`.
 pub fn Attempt.hint(edit self, goals: [Goal], limit: Int) {
+  claim @position == old @position
+
   @let_go()
   swaps = solve(@position.pattern, goals, limit) else {
     @news = :strayed(limit)
@@ -75,22 +101,26 @@ pub fn Attempt.hint(edit self, goals: [Goal], limit: Int) {
 }
 
 pub fn Attempt.let_go(edit self) {
+  claim @position == old @position
+
   @hinted = []
   @picked = none
   @news = none
 }
 
 pub fn Attempt.undo(edit self) {
-  @history.undo(edit @position)
   @let_go()
+  @history.undo(edit @position)
 }
 
 pub fn Attempt.redo(edit self) {
-  @history.redo(edit @position)
   @let_go()
+  @history.redo(edit @position)
 }
 
 // Starting over is a step like any other, so it can be undone.
 pub fn Attempt.start_over(edit self) {
+  claim @position == if old @swaps() > 0 { Position { pattern: @start } } else { old @position }
+
   if @swaps() > 0 { @move_to(Position { pattern: @start }) } else { @let_go() }
 }

@@ -108,10 +108,16 @@ spec fn can_trade(pattern: Pattern, a: Slot, b: Slot, laps: Int) -> Bool {
     and can_reach(pattern, b, pattern.landings[a] - laps * pattern.size())
 }
 
+pub spec fn can_swap(pattern: Pattern, a: Slot, b: Slot) -> Bool {
+  require a < pattern.size() and b < pattern.size()
+
+  a != b and any laps in -1..=1 { can_trade(pattern, a, b, laps) }
+}
+
 // The pattern in which two throws have exchanged where and when they land.
 pub fn Pattern.swapped(self, a: Slot, b: Slot) -> Pattern fails Refusal {
   require a < @size() and b < @size()
-  claim succeeds == (a != b and any laps in -1..=1 { can_trade(self, a, b, laps) })
+  claim succeeds == can_swap(self, a, b)
   claim if succeeds { result.beats == @beats and result.ceiling == @ceiling }
   claim if succeeds {
     any laps in -1..=1 {

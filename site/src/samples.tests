@@ -4,11 +4,14 @@ import ./notation { known }
 import ./pattern { Pattern }
 
 const starts = [
+  known("1 1 1 1 | 1 1 1 1", 4),
   known("2 2 2 2 | 2 2 2 2", 4),
   known("3p 3 3p 3 | 3p 3 3p 3", 4),
   known("3 3 3 3 3 3 | 3 3 3 3 3 3", 5),
   known("4p 3 4p 3 4p 3 | 3 4p 3 4p 3 4p", 6),
   known("3p 3 3 3 3p 3 3 3 | 3p 3 3 3 3p 3 3 3", 6),
+  known("2p 2 2 2 2 2 | 2p 2 2 2 2 2", 3),
+  known("4 4 4 4 4 4 4 4 | 4 4 4 4 4 4 4 4", 6),
 ]
 
 pub data Sample { start: u8, swaps: List<(u8, u8)> }
