@@ -1,5 +1,8 @@
-import test_tabs { css, open_tab }
-import ./playing { charted, commentary, swap }
+import test_tabs { BrowserTab, css, open_tab }
+import ./acts { program }
+import ./plain { Plain }
+import ./playing { charted, commentary, marked, swap }
+import ./siteswap_link
 
 with test_tabs
 
@@ -28,6 +31,36 @@ test "a swap that would land a throw as it leaves isn't offered, and says why" {
   // The first throw is still held.
   tab.click("Bo, beat 1")
   expect charted(tab) == "3p 3 3 3 3 3 | 3p 3 3 3 3 3"
+}
+
+fn expect_rings_of_every_throw(tab: BrowserTab, pattern: Plain) {
+  tab.click("Pause")
+  slots = List.filled_by(pattern.tosses.size, slot => slot)
+  for held, toss in pattern.tosses {
+    tab.click(toss.label())
+    legal = slots.filter(other => pattern.swapped(held, other) is not none)
+    expect marked(tab, pattern, "offered") == legal
+    expect marked(tab, pattern, "refused")
+      == slots.filter(other => other != held and not legal.has(other))
+    tab.click(toss.label())
+  }
+}
+
+test "in every act, each throw rings just those that it can be swapped with" {
+  set_time_limit(120s)
+  act = program[each(0..program.size)]
+  expect_rings_of_every_throw(open_tab("/?act={act.id}"), Plain.of(act.start))
+}
+
+test "and so it does in a pattern of uneven heights" {
+  set_time_limit(120s)
+  link = each(
+    "4-2p-2p-3_2-4p-1p-2",
+    "4-2-3p-4-2-5p_1-1-6p-6-2-6p",
+    "3p-2-2-6-1p-1p-6p-3p_5p-5p-5-4p-5-5p-2p-1",
+  )
+  pattern = siteswap_link.read(link) else panic("{link} can't be juggled")
+  expect_rings_of_every_throw(open_tab("/?pattern={link}"), Plain.of(pattern))
 }
 
 test "a swap that would hit the ceiling is refused" {

@@ -17,6 +17,17 @@ pub fn Plain.of(pattern: Pattern) -> Plain {
   Plain { beats: pattern.beats, ceiling: pattern.ceiling, tosses }
 }
 
+pub fn Toss.label(self) -> Text { "{["Ada", "Bo"][@thrower]}, beat {@beat + 1}" }
+
+pub fn Toss.number(self) -> Text {
+  if @catcher == @thrower { "{@height}" } else { "{@height}p" }
+}
+
+pub fn Plain.siteswap(self) -> Text {
+  rows = [0, 1].map(row => @tosses.filter(toss => toss.thrower == row).map(toss => toss.number()).join(" "))
+  rows.join(" | ")
+}
+
 // Tries `a` with the repeats of `b` in the laps round about.
 pub fn Plain.swapped(self, a: Int, b: Int) -> Plain? {
   if a == b { return none }

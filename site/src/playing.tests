@@ -1,5 +1,6 @@
 // Steps and readings that the page tests share.
 import test_tabs { BrowserTab, css }
+import ./plain { Plain }
 
 pub fn swap(tab: BrowserTab, first: Str, second: Str) {
   tab.click(first)
@@ -13,3 +14,9 @@ pub fn charted(tab: BrowserTab) -> Text {
 }
 
 pub fn commentary(tab: BrowserTab) -> Text { tab.texts(css(".commentary")).join("") }
+
+// The slots whose throws have a class, such as "offered".
+pub fn marked(tab: BrowserTab, pattern: Plain, class: Str) -> List<Int> {
+  slots = List.filled_by(pattern.tosses.size, slot => slot)
+  slots.filter(slot => tab.count(css(".{class} [aria-label='{pattern.tosses[slot].label()}']")) > 0)
+}
