@@ -81,6 +81,13 @@ test "pointing at a second throw previews the swap without making it" {
   expect tab.count(css(".preview")) == 2 and charted(tab) == cascades
 }
 
+test "pointing at a throw on the same circuit previews a split" {
+  tab = open_tab("/?act=give-it-back")
+  tab.click("Ada, beat 1")
+  tab.hover("Bo, beat 1")
+  expect commentary(tab) == "Splits a circuit: Ada’s 3p becomes a 3, and Bo’s 3p becomes a 3."
+}
+
 test "picking a throw twice lets go of it" {
   tab = open_tab("/")
   swap(tab, "Ada, beat 1", "Ada, beat 1")
