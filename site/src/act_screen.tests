@@ -1,5 +1,7 @@
 import test_tabs { css, open_tab }
-import ./playing { commentary, swap }
+import ./notation
+import ./plain { Game, Move }
+import ./playing { charted, commentary, swap }
 import ./wording { slot_label }
 
 with test_tabs
@@ -20,6 +22,77 @@ test "the goal, the score and the journeys follow each swap" {
   tab.click("Undo")
   expect tab.texts(css(".score")) == ["1 swap · par 1 · your best 2"]
     and tab.count(css(".met")) == 0
+}
+
+type Moves = List<Move> where it.size <= 16
+
+// The act has two goals, which are met together often enough for a short run to win and lose it.
+fn play_give_it_back(moves: [Move]) {
+  tab = open_tab("/?act=give-it-back")
+  tab.click("Pause")
+  var game = Game(notation.known("3p 3 3 3 | 3p 3 3 3", 4))
+  var best: Int? = none
+  for move in moves {
+    if move is not :pick(_) { tab.press("escape") }
+    match move {
+      :undo => if game.can_undo() { tab.click("Undo") }
+      :redo => if game.can_redo() { tab.click("Redo") }
+      :start_over => if game.swaps() > 0 { tab.click("Start over") }
+      else => {}
+    }
+
+    for slot in game.play(move) { tab.click(game.pattern().tosses[slot].label()) }
+
+    (pattern, swaps) = (game.pattern(), game.swaps())
+    expect charted(tab) == pattern.siteswap()
+    expect tab.is_disabled("Undo") == not game.can_undo()
+    expect tab.is_disabled("Redo") == not game.can_redo()
+    expect tab.is_disabled("Start over") == (swaps == 0)
+
+    var met = List<Text>()
+    if pattern.keeps_to_itself(0) { met.push("Keep the gold club with Ada") }
+    if pattern.keeps_to_itself(1) { met.push("Keep the ruby club with Bo") }
+    expect tab.texts(css(".goal.met strong")) == met
+    expect tab.count(css(".goal [aria-label='Met']")) == met.size
+
+    is_solved = met.size == 2
+    if is_solved { best = min(swaps, best else swaps) }
+    expect tab.count(css(".applause .earned")) == if is_solved { stars(swaps) } else { 0 }
+    expect tab.texts(css(".score")) == [score_line(swaps, best)]
+  }
+
+  tab.reload()
+  expect tab.texts(css(".score")) == [score_line(0, best)]
+  tab.click("Acts")
+  expect tab.count(css("a[href$='give-it-back'] .earned"))
+    == (best.map(swaps => stars(swaps)) else 0)
+}
+
+table stars(swaps: Int) -> Int {
+  1     => 3
+  2..=3 => 2
+  else  => 1
+}
+
+fn score_line(swaps: Int, best: Int?) -> Text {
+  line = "{swaps.with_noun("swap", "swaps")} · par 1"
+  if best is some(fewest) { "{line} · your best {fewest}" } else { line }
+}
+
+test "any run of moves shows the chart, count, stars and best that it should" (moves: Moves) {
+  play_give_it_back(moves)
+}
+
+// Swap 0 is of the two passes, which wins the act from its start.
+test "a best of one star gives way to two and then three" {
+  detour: List<Move> = [:pick(2), :pick(4)]
+  play_give_it_back(
+    detour
+      + detour
+      + detour
+      + detour
+      + [:swap(0), :undo, :undo, :undo, :swap(0), :start_over, :undo, :redo, :swap(0)]
+  )
 }
 
 test "a hint names and marks two throws, until a swap is made" {

@@ -70,6 +70,11 @@ pub fn Plain.leads_to(self, a: Int, b: Int) -> Bool {
   false
 }
 
+// Whether the club from toss `a` is never passed.
+pub fn Plain.keeps_to_itself(self, a: Int) -> Bool {
+  every b, toss in @tosses { toss.catcher == toss.thrower or not @leads_to(a, b) }
+}
+
 // What a player can do. `swap` lets go of any throw that's held, and picks two that can be swapped.
 pub type Move = pick(u8) | swap(u8) | let_go | undo | redo | start_over
 

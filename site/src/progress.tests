@@ -48,3 +48,21 @@ test "a wrong address and unreadable scores still give a game" {
   tab.reload()
   expect tab.texts(css("h1")) == ["Sticky fingers"]
 }
+
+test "an act can still be won when the browser has no room for its score" {
+  tab = open_tab("/")
+  tab.set_storage_full(true)
+  swap(tab, "Ada, beat 1", "Bo, beat 1")
+  tab.click("Next act")
+  expect tab.texts(css("h1")) == ["Give it back"]
+}
+
+test "with every act solved, the page opens on the first" {
+  tab = open_tab("/")
+  bests = program.map(act => "\"{act.id}\":{act.par + 3}").join(",")
+  tab.store(:local, "steal-my-clubs.scores", "\{\"fewest_swaps\":\{{bests}}}")
+  tab.reload()
+  tab.click("Acts")
+  expect tab.texts(css("h1")) == ["Sticky fingers"]
+    and tab.texts(css(".total")) == ["16 of 48 stars"]
+}
