@@ -1,4 +1,5 @@
-import test_tabs { css, open_tab }
+import random
+import test_tabs { css, open_tab, role }
 import ./notation
 import ./plain { Game, Move }
 import ./playing { charted, commentary, swap }
@@ -24,20 +25,22 @@ test "the goal, the score and the journeys follow each swap" {
     and tab.count(css(".met")) == 0
 }
 
-type Moves = List<Move> where it.size <= 16
-
-// The act has two goals, which are met together often enough for a short run to win and lose it.
-fn play_give_it_back(moves: [Move]) {
+// Reads the page back after each move, and again after a reload. Returns the best score.
+fn play_give_it_back(moves: [Move]) -> Int? {
   tab = open_tab("/?act=give-it-back")
   tab.click("Pause")
+
+  // A tooltip has the same words as its button.
+  (undo, redo) = (role(:button, "Undo"), role(:button, "Redo"))
+  start_over = role(:button, "Start over")
   var game = Game(notation.known("3p 3 3 3 | 3p 3 3 3", 4))
   var best: Int? = none
   for move in moves {
     if move is not :pick(_) { tab.press("escape") }
     match move {
-      :undo => if game.can_undo() { tab.click("Undo") }
-      :redo => if game.can_redo() { tab.click("Redo") }
-      :start_over => if game.swaps() > 0 { tab.click("Start over") }
+      :undo => if game.can_undo() { tab.click(undo) }
+      :redo => if game.can_redo() { tab.click(redo) }
+      :start_over => if game.swaps() > 0 { tab.click(start_over) }
       else => {}
     }
 
@@ -45,9 +48,9 @@ fn play_give_it_back(moves: [Move]) {
 
     (pattern, swaps) = (game.pattern(), game.swaps())
     expect charted(tab) == pattern.siteswap()
-    expect tab.is_disabled("Undo") == not game.can_undo()
-    expect tab.is_disabled("Redo") == not game.can_redo()
-    expect tab.is_disabled("Start over") == (swaps == 0)
+    expect tab.is_disabled(undo) == not game.can_undo()
+    expect tab.is_disabled(redo) == not game.can_redo()
+    expect tab.is_disabled(start_over) == (swaps == 0)
 
     var met = List<Text>()
     if pattern.keeps_to_itself(0) { met.push("Keep the gold club with Ada") }
@@ -66,6 +69,7 @@ fn play_give_it_back(moves: [Move]) {
   tab.click("Acts")
   expect tab.count(css("a[href$='give-it-back'] .earned"))
     == (best.map(swaps => stars(swaps)) else 0)
+  best
 }
 
 table stars(swaps: Int) -> Int {
@@ -79,20 +83,38 @@ fn score_line(swaps: Int, best: Int?) -> Text {
   if best is some(fewest) { "{line} · your best {fewest}" } else { line }
 }
 
-test "any run of moves shows the chart, count, stars and best that it should" (moves: Moves) {
-  play_give_it_back(moves)
+// From the act's start, this swaps the two passes, and wins.
+const first_swap = Move.swap(0)
+
+// Each run takes seconds, so these are few and long. attempt.tests draws many more, with no page.
+test "a long run of moves shows the chart, count, stars and best that it should" {
+  set_time_limit(120s)
+  var rng = random.new(each(0..8))
+  var moves = List<Move>()
+  for _ in 0..40 {
+    number = u8(rng.below(256))
+    choices: List<Move> = [
+      first_swap,
+      :swap(number),
+      :pick(number),
+      :pick(number),
+      :let_go,
+      :undo,
+      :undo,
+      :redo,
+      :start_over,
+    ]
+    moves.push(choices[rng.below(choices.size)])
+  }
+
+  expect play_give_it_back(moves) is not none
 }
 
-// Swap 0 is of the two passes, which wins the act from its start.
 test "a best of one star gives way to two and then three" {
-  detour: List<Move> = [:pick(2), :pick(4)]
-  play_give_it_back(
-    detour
-      + detour
-      + detour
-      + detour
-      + [:swap(0), :undo, :undo, :undo, :swap(0), :start_over, :undo, :redo, :swap(0)]
-  )
+  // These picks make the same swap four times, which changes nothing but the count.
+  var moves = List.filled_by(8, turn => Move.pick(if turn % 2 == 0 { 2 } else { 4 }))
+  moves.extend([first_swap, :undo, :undo, :undo, first_swap, :start_over, :undo, :redo, first_swap])
+  expect play_give_it_back(moves) == 1
 }
 
 test "a hint names and marks two throws, until a swap is made" {
