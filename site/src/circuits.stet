@@ -1,6 +1,6 @@
 // Where the clubs go. Followed for long enough, a club comes back to the throw that it began with,
 // and the throws on the way are its circuit.
-import ./endless { comes_to, every_lap_is_alike, leads_a_circuit, place_of, turn_after }
+import ./endless { comes_to, leads_a_circuit, place_of, turn_after }
 import ./hands { Slot }
 import ./pattern { Pattern }
 
@@ -19,10 +19,7 @@ pub proof fn follows_the_landings(pattern: Pattern, start: Slot, throws: Int) {
   require start < pattern.size()
   claim slot_after(pattern, start, throws) == place_of(pattern, turn_after(pattern, start, throws))
 
-  if throws > 0 {
-    follows_the_landings(pattern, start, throws - 1)
-    every_lap_is_alike(pattern, turn_after(pattern, start, throws - 1))
-  }
+  if throws > 0 { follows_the_landings(pattern, start, throws - 1) }
 }
 
 // The slots that a club goes through from `start`, in order, until it's back there.
@@ -128,6 +125,7 @@ pub proof fn swap_splits_or_joins(before: Pattern, a: Slot, b: Slot, after: Patt
   claim is_involved == (share_circuit(after, other, a) or share_circuit(after, other, b))
   claim is_involved or circuit_from(after, other) == circuit_from(before, other)
 
+  // This is all that the proof needs of the swap, and it holds both ways round.
   prove have_traded(before, after, a, b) and have_traded(after, before, a, b)
   if circuit_from(before, a).has(b) {
     trade_splits(before, after, a, b)

@@ -1,5 +1,5 @@
 // The show as someone would see it who watched for ever. The claims measure the code against this,
-// so it reads a pattern's landings and calls none of the code.
+// so its definitions read a pattern's landings and call none of the code.
 //
 // Turns are numbered like slots, but carry on from lap to lap and never wrap round.
 import ./hands { Hand, Juggler, Side, Slot, hand_of }

@@ -15,6 +15,7 @@ pub table Prize | title: Str | owner: Juggler | start: Slot {
   ruby          | "Ruby"     | :bo            | 1
 }
 
+// A prize is its owner's throw on the first beat.
 claim every prize: Prize {
   prize.start / 2 == 0 and juggler_on(prize.start) == prize.owner
 }

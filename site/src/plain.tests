@@ -11,7 +11,12 @@ pub data Plain { beats: Int, ceiling: Int, tosses: List<Toss> }
 pub fn Plain.of(pattern: Pattern) -> Plain {
   var tosses = List<Toss>()
   for slot, landing in pattern.landings {
-    tosses.push(Toss { beat: slot / 2, thrower: slot % 2, height: landing / 2 - slot / 2, catcher: landing % 2 })
+    tosses.push(Toss {
+      beat: slot / 2,
+      thrower: slot % 2,
+      height: landing / 2 - slot / 2,
+      catcher: landing % 2,
+    })
   }
 
   Plain { beats: pattern.beats, ceiling: pattern.ceiling, tosses }
@@ -24,7 +29,9 @@ pub fn Toss.number(self) -> Text {
 }
 
 pub fn Plain.siteswap(self) -> Text {
-  rows = [0, 1].map(row => @tosses.filter(toss => toss.thrower == row).map(toss => toss.number()).join(" "))
+  rows = [0, 1].map(
+    row => @tosses.filter(toss => toss.thrower == row).map(toss => toss.number()).join(" ")
+  )
   rows.join(" | ")
 }
 

@@ -74,8 +74,6 @@ proof fn one_more_slot(pattern: Pattern, slot: Slot) {
         circuit_from(pattern, other).has(earlier) == circuit_from(pattern, slot).has(earlier)
       }
     }
-  } by {
-    same_from_anywhere(pattern, slot, other, earlier)
   }
 }
 
@@ -126,10 +124,7 @@ proof fn takes_over_the_route(before: Pattern, after: Pattern, a: Slot, b: Slot,
   require every step in 1..throws { circuit_from(before, b)[step] != a }
   claim slot_after(after, a, throws) == slot_after(before, b, throws)
 
-  if throws > 1 {
-    takes_over_the_route(before, after, a, b, throws - 1)
-    prove circuit_from(before, b)[throws - 1] != circuit_from(before, b)[0]
-  }
+  if throws > 1 { takes_over_the_route(before, after, a, b, throws - 1) }
 }
 
 proof fn trade_leaves_others(before: Pattern, after: Pattern, a: Slot, b: Slot, start: Slot) {
@@ -144,10 +139,6 @@ proof fn trade_leaves_others(before: Pattern, after: Pattern, a: Slot, b: Slot, 
     } by {
       keeps_its_route(before, after, a, b, start, throws)
     }
-
-    now = circuit_from(after, start)
-    if now.size < circuit.size { prove circuit[now.size] == circuit[0] }
-    if circuit.size < now.size { prove now[circuit.size] == now[0] }
   }
 }
 

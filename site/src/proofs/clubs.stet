@@ -13,16 +13,9 @@ proof fn each_landing_saves_a_club(pattern: Pattern, throws: Size) {
     each_landing_saves_a_club(pattern, throws - 1)
     last = landings[throws - 1]
     if last < size {
-      prove not landings[..throws - 1].has(last)
       count_differs_at(
         range_list(0, size),
         last,
-        slot => not landings[..throws].has(slot),
-        slot => not landings[..throws - 1].has(slot),
-      )
-    } else {
-      count_same(
-        range_list(0, size),
         slot => not landings[..throws].has(slot),
         slot => not landings[..throws - 1].has(slot),
       )
@@ -33,8 +26,6 @@ proof fn each_landing_saves_a_club(pattern: Pattern, throws: Size) {
 proof fn first_lap_is_as_listed(pattern: Pattern, turn: Slot) {
   require turn < pattern.size()
   claim needs_a_new_club(pattern, turn) == not pattern.landings.has(turn)
-
-  prove every slot in 0..pattern.size() { catch_of(pattern, slot) == pattern.landings[slot] }
 }
 
 // No two throws land at one place in the loop, so there's one for every place.
@@ -51,8 +42,8 @@ proof fn later_laps_are_fed(pattern: Pattern, turn: Int) {
   )
   if pattern.landings.find_where(landing => endless.place_of(pattern, landing) == place)
       is some(slot) {
+    // This is the repeat of that slot whose throw lands on the turn.
     thrown = turn + slot - pattern.landings[slot]
-    prove thrown >= 0 and endless.place_of(pattern, thrown) == slot by { cases pattern.beats }
-    prove catch_of(pattern, thrown) == turn
+    prove thrown >= 0 and endless.place_of(pattern, thrown) == slot
   }
 }

@@ -60,7 +60,6 @@ proof fn one_trip_settles_a_theft(pattern: Pattern, prize: Prize, times: u8) {
           == is_stolen_after(pattern, prize, times, circuit.size)
     }
   } by {
-    circuits.follows_the_landings(pattern, prize.start, throws)
     every_trip_scores_alike(pattern, prize, times, throws)
   }
 }
@@ -91,6 +90,7 @@ proof fn trips_repeat(pattern: Pattern, start: Slot, trip: Size, more: Size, jug
   }
 }
 
+// A club is only back at its start after whole trips, and each trip adds the same catches.
 proof fn every_trip_scores_alike(pattern: Pattern, prize: Prize, times: u8, throws: Size) {
   require slot_after(pattern, prize.start, throws) == prize.start
 
@@ -103,8 +103,6 @@ proof fn every_trip_scores_alike(pattern: Pattern, prize: Prize, times: u8, thro
     trips_repeat(pattern, prize.start, trip, throws - trip, prize.owner)
     trips_repeat(pattern, prize.start, trip, throws - trip, prize.owner.partner())
     every_trip_scores_alike(pattern, prize, times, throws - trip)
-  } else if 0 < throws < trip {
-    prove prize.circuit(pattern)[throws] == prize.circuit(pattern)[0]
   }
 }
 
@@ -116,15 +114,10 @@ proof fn circuits_meet_or_never_do(pattern: Pattern, a: Slot, b: Slot) {
   prove every slot: Slot {
     if comes_to(pattern, a, slot) and comes_to(pattern, b, slot) { comes_to(pattern, a, b) }
   } by {
-    circuits.circuit_is_where_it_goes(pattern, a, slot)
-    circuits.circuit_is_where_it_goes(pattern, b, slot)
     circuits.same_from_anywhere(pattern, a, slot, b)
     circuits.same_from_anywhere(pattern, b, slot, b)
     circuits.circuit_is_where_it_goes(pattern, a, b)
   }
-
-  circuits.circuit_is_where_it_goes(pattern, b, b)
-  prove comes_to(pattern, b, b)
 }
 
 proof fn circuits_show_every_tour(pattern: Pattern) {
@@ -164,11 +157,6 @@ proof fn one_lap_shows_every_pass(pattern: Pattern) {
     size = pattern.size()
     prove every slot in 0..size {
       is_passed_on(pattern, lap * size + slot) == pattern.is_pass(slot)
-    } by {
-      prove place_of(pattern, lap * size + slot) == slot by { cases pattern.beats }
-      endless.every_lap_is_alike(pattern, lap * size + slot)
     }
-
-    prove pattern.slots() == range_list(0, size)
   }
 }
