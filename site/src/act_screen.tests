@@ -61,6 +61,10 @@ fn play_give_it_back(moves: [Move]) -> Int? {
     is_solved = met.size == 2
     if is_solved { best = min(swaps, best else swaps) }
     expect tab.count(css(".applause .earned")) == if is_solved { stars(swaps) } else { 0 }
+    if is_solved {
+      expect tab.texts(css(".applause :is(strong, small)")).join(" ") == praise(swaps)
+    }
+
     expect tab.texts(css(".score")) == [score_line(swaps, best)]
   }
 
@@ -76,6 +80,12 @@ table stars(swaps: Int) -> Int {
   1     => 3
   2..=3 => 2
   else  => 1
+}
+
+table praise(swaps: Int) -> Str {
+  1     => "Flawless! There’s no shorter way."
+  2..=3 => "Bravo! It can be done in 1."
+  else  => "Got there! It can be done in 1."
 }
 
 fn score_line(swaps: Int, best: Int?) -> Text {
