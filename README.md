@@ -20,31 +20,40 @@ It's written in Stet, whose pages are experimental, and it has only been tried i
 
 ## The rules, and what's proved
 
+The claims about catches, circuits and goals are measured against the show as someone would see it who watched for ever. site/src/endless.stet defines that from a pattern's landings, with none of the game's code, and `Goal.is_seen_in` says what each goal means there. Those definitions are taken on trust, so read them first.
+
 These are proved for every pattern:
 
 - No hand catches two clubs on one beat, however long the pattern runs.
 - Every throw lands after it leaves, and none is over the ceiling.
 - Two different throws can be swapped exactly when both would still land after they leave, and stay within the ceiling. That includes swaps across the end of the loop.
-- A swap exchanges those two landings and changes no other.
-- A swap never changes the number of clubs, counted as those that cross from one lap into the next.
-- A club's circuit is exactly the throws that it will ever make.
-- Five kinds of goal get the verdict that watching for ever would give: that a prize reaches a hand, visits all four, avoids a side, stays with its owner, or is always passed.
+- A swap exchanges those two landings and changes no other. It's the same whichever throw is picked first, and making it again undoes it.
+- A swap never changes the number of clubs, counted as those that it takes to juggle the pattern for ever. The list of clubs that the stage draws has that many.
+- A club's circuit is exactly the throws that it will ever make, by where they really land. The list of circuits has each throw on just one.
+- A swap splits the two throws' circuit if they share one, and otherwise joins their circuits. Every other circuit stays as it was.
+- All ten kinds of goal get the verdict that watching for ever would give, and a set of goals is met just when each one is. Shares of the catches are counted each time that the prize is back where it began.
+- With a throw held, the swaps on offer are exactly the legal ones. Picking one makes that swap, adds one to the count, and records rightly whether it split or joined. Any other pick, a hint, or letting go changes neither the pattern nor the count.
 
-These are only tested:
+The proofs stop at those values. No claim says what the page draws or says, or that a button calls the right function. These are only tested:
 
-- That a swap splits one circuit or joins two, and that making it again undoes it.
-- The other goals: shares of the catches, keeping the prizes apart, every club visiting every hand, and counts of circuits and passes.
-- That each act's par is the fewest swaps possible, by the same search that gives the hints.
-- That the clubs are counted and followed as a plain throw-by-throw simulation does it. The proofs about circuits and goals take the step from one throw to the next, and what counts as a pass, from the code.
-- Reading siteswaps and links, saving scores, and all that the page draws and says, including which swaps it offers.
+- **The rings** on the chart, for every throw of each act's opening pattern and of three uneven ones. The tests read the class that draws a ring, and not its pixels.
+- **Undo, Redo and Start over,** against a plain model of the game (site/src/plain.tests), on drawn runs of moves and on every run of five from a set of six.
+- **The count, stars and saved best,** which are read off one act's page after each move of eight long runs, and after a reload.
+- **The words** of every kind of demand, and the figures beneath them, on examples. Previews, news and reasons for refusals are compared with the plain model on drawn patterns.
+- **Pars and hints.** Each par can be reached, and trying every shorter run of swaps finds none that wins. From drawn patterns, the hints' search is compared with that one, up to two swaps deep.
+- **Each club's place** at each beat, against a throw-by-throw simulation, and its color, its motion and the laps of its journey.
+- **Reading siteswaps and links.** Whatever is read is proved to keep the rules above, but not to be what was written.
+
+A few things are checked as the page runs, and would panic if they failed: that a picked throw is on the chart, that there's a color for each circuit, and that each throw has a club and each club a throw.
 
 ## The code
 
-It's all in site/src.
+It's all in site/src. The proofs/ folder at the top has proofs that `stet prove` saved.
 
 | Part | Files |
 |-|-|
 | Rules | hands, pattern, circuits, goals, clubs |
+| What they're proved against, and the lemmas | endless, proofs/ |
 | Puzzles | acts, classics, solver, attempt, notation, siteswap_link |
 | Geometry and words | point, chart_layout, motion, wording, goal_wording |
 | Shared state | playback, progress |
