@@ -121,7 +121,7 @@ pub fn visits(circuit: [Slot], hand: Hand) -> Bool { circuit.any(slot => hand_of
 pub fn visits_every_hand(circuit: [Slot]) -> Bool { Hand.all.all(hand => visits(circuit, hand)) }
 
 pub fn passes_among(slots: [Slot], pattern: Pattern) -> Int {
-  require every slot in slots { slot < pattern.size() }
+  proved require every slot in slots { slot < pattern.size() }
   claim never panics
 
   slots.count(slot => pattern.is_pass(slot))

@@ -49,7 +49,11 @@ pub proof fn every_pattern_is_accepted(pattern: Pattern) {
 }
 
 // The number of throws in one lap.
-pub fn Pattern.size(self) -> Size { @landings.size }
+pub fn Pattern.size(self) -> Size {
+  claim result == 2 * @beats
+
+  @landings.size
+}
 
 pub fn Pattern.slots(self) -> List<Slot> { List.filled_by(@size(), slot => slot) }
 

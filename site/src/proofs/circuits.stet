@@ -74,6 +74,9 @@ proof fn one_more_slot(pattern: Pattern, slot: Slot) {
         circuit_from(pattern, other).has(earlier) == circuit_from(pattern, slot).has(earlier)
       }
     }
+  } by {
+    // The two slots are on one circuit.
+    same_from_anywhere(pattern, slot, other, earlier)
   }
 }
 
@@ -124,7 +127,12 @@ proof fn takes_over_the_route(before: Pattern, after: Pattern, a: Slot, b: Slot,
   require every step in 1..throws { circuit_from(before, b)[step] != a }
   claim slot_after(after, a, throws) == slot_after(before, b, throws)
 
-  if throws > 1 { takes_over_the_route(before, after, a, b, throws - 1) }
+  if throws > 1 {
+    takes_over_the_route(before, after, a, b, throws - 1)
+
+    // The club isn't back at `b` yet, so its next throw is one that the swap left alone.
+    prove circuit_from(before, b)[throws - 1] != circuit_from(before, b)[0]
+  }
 }
 
 proof fn trade_leaves_others(before: Pattern, after: Pattern, a: Slot, b: Slot, start: Slot) {
