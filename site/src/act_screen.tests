@@ -1,8 +1,8 @@
 import random
-import test_tabs { css, open_tab, role }
+import test_tabs { css, open_tab }
 import ./notation
 import ./plain { Game, Move }
-import ./playing { charted, commentary, swap }
+import ./playing { commentary, expect_board, play, swap }
 import ./wording { slot_label }
 
 with test_tabs
@@ -29,29 +29,13 @@ test "the goal, the score and the journeys follow each swap" {
 fn play_give_it_back(moves: [Move]) -> Int? {
   tab = open_tab("/?act=give-it-back")
   tab.click("Pause")
-
-  // A tooltip has the same words as its button.
-  (undo, redo) = (role(:button, "Undo"), role(:button, "Redo"))
-  start_over = role(:button, "Start over")
   var game = Game(notation.known("3p 3 3 3 | 3p 3 3 3", 4))
   var best: Int? = none
   for move in moves {
-    if move is not :pick(_) { tab.press("escape") }
-    match move {
-      :undo => if game.can_undo() { tab.click(undo) }
-      :redo => if game.can_redo() { tab.click(redo) }
-      :start_over => if game.swaps() > 0 { tab.click(start_over) }
-      else => {}
-    }
-
-    for slot in game.play(move) { tab.click(game.pattern().tosses[slot].label()) }
+    play(tab, edit game, move)
+    expect_board(tab, game)
 
     (pattern, swaps) = (game.pattern(), game.swaps())
-    expect charted(tab) == pattern.siteswap()
-    expect tab.is_disabled(undo) == not game.can_undo()
-    expect tab.is_disabled(redo) == not game.can_redo()
-    expect tab.is_disabled(start_over) == (swaps == 0)
-
     var met = List<Text>()
     if pattern.keeps_to_itself(0) { met.push("Keep the gold club with Ada") }
     if pattern.keeps_to_itself(1) { met.push("Keep the ruby club with Bo") }

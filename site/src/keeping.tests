@@ -1,6 +1,9 @@
 // Nothing that a player makes is lost by leaving it and coming back.
-import test_tabs { css, open_tab }
-import ./playing { charted, swap }
+import random
+import test_tabs { BrowserTab, css, open_tab }
+import ./notation
+import ./plain { Game, Move }
+import ./playing { charted, expect_board, play, swap }
 
 with test_tabs
 
@@ -40,4 +43,64 @@ test "an act's swaps outlast a reload" {
   tab.reload()
   expect charted(tab) == "3p 3 3 3 3 3 | 3p 3 3 3 3 3"
   expect tab.texts(css(".score")) == ["1 swap · par 2"]
+}
+
+// Each of these leaves the screen, and then comes back to it. Only free play has the last two.
+type Detour = reload | new_tab | another_act | free_play | classic | siteswap
+
+fn go_round(edit tab: BrowserTab, detour: Detour) {
+  match detour {
+    :reload => tab.reload()
+    :new_tab => {
+      address = tab.address()
+      tab.close()
+      tab = open_tab(address)
+    }
+    :another_act => {
+      tab.click("Acts")
+      tab.click(css("a[href$='hot-potato']"))
+    }
+    :free_play => tab.click("Free play")
+    :classic => {
+      tab.click("Start from a classic")
+      tab.click("Chocolate bar")
+    }
+    :siteswap => {
+      tab.type("Or write a siteswap", "4 2 3 3 3 3 | 3 3 3 3 3 3")
+      tab.press("enter")
+    }
+  }
+
+  if detour is :reload | :new_tab { return }
+  swap(tab, "Ada, beat 1", "Bo, beat 1")
+  tab.back()
+}
+
+test "after any moves and any detour, the chart is as the player left it" {
+  set_time_limit(120s)
+  is_act = each(true, false)
+  var rng = random.new(each(0..2))
+  var tab = open_tab(if is_act { "/?act=give-it-back" } else { "/?pattern=3p-3-3-3_3p-3-3-3" })
+  var game = Game(notation.known("3p 3 3 3 | 3p 3 3 3", 4))
+  var detours = Detour.all.filter(detour => not is_act or detour is not :classic | :siteswap)
+  detours = detours + detours
+  rng.shuffle(edit detours)
+
+  for detour in detours {
+    for _ in 0..4 {
+      number = u8(rng.below(256))
+      choices: List<Move> = [:swap(number), :swap(number), :swap(number), :undo, :redo, :start_over]
+      play(tab, edit game, choices[rng.below(choices.size)])
+      expect_board(tab, game)
+    }
+
+    go_round(edit tab, detour)
+
+    // An act keeps each swap, since they're scored. Free play keeps the pattern that they made.
+    game = game.keeping(if is_act { game.swaps() } else { 0 })
+    expect_board(tab, game)
+    if is_act {
+      expect tab.texts(css(".score strong")) == [game.swaps().with_noun("swap", "swaps")]
+    }
+  }
 }

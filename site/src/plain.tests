@@ -119,6 +119,11 @@ pub fn Game.play(edit self, move: Move) -> List<Int> {
   picks
 }
 
+// The game that's left if only the latest `swaps` can still be undone, and none can be redone.
+pub fn Game.keeping(self, swaps: Int) -> Game {
+  Game { line: List.filled_by(swaps + 1, made => (@line[@at - swaps + made].0, made)), at: swaps }
+}
+
 fn Game.pick(edit self, slot: Int) {
   if @offer(slot) is some(swapped) {
     @go_on_to(swapped, @swaps() + 1)

@@ -1,6 +1,6 @@
 // Steps and readings that the page tests share.
-import test_tabs { BrowserTab, css }
-import ./plain { Plain }
+import test_tabs { BrowserTab, css, role }
+import ./plain { Game, Move, Plain }
 
 pub fn swap(tab: BrowserTab, first: Str, second: Str) {
   tab.click(first)
@@ -19,4 +19,25 @@ pub fn commentary(tab: BrowserTab) -> Text { tab.texts(css(".commentary")).join(
 pub fn marked(tab: BrowserTab, pattern: Plain, class: Str) -> List<Int> {
   slots = List.filled_by(pattern.tosses.size, slot => slot)
   slots.filter(slot => tab.count(css(".{class} [aria-label='{pattern.tosses[slot].label()}']")) > 0)
+}
+
+// Makes a move both on the page and in a plain game. Buttons are found by role, since a tooltip has
+// the same words.
+pub fn play(tab: BrowserTab, edit game: Game, move: Move) {
+  if move is not :pick(_) { tab.press("escape") }
+  match move {
+    :undo => if game.can_undo() { tab.click(role(:button, "Undo")) }
+    :redo => if game.can_redo() { tab.click(role(:button, "Redo")) }
+    :start_over => if game.swaps() > 0 { tab.click(role(:button, "Start over")) }
+    else => {}
+  }
+
+  for slot in game.play(move) { tab.click(game.pattern().tosses[slot].label()) }
+}
+
+pub fn expect_board(tab: BrowserTab, game: Game) {
+  expect charted(tab) == game.pattern().siteswap()
+  expect tab.is_disabled(role(:button, "Undo")) == not game.can_undo()
+  expect tab.is_disabled(role(:button, "Redo")) == not game.can_redo()
+  expect tab.is_disabled(role(:button, "Start over")) == (game.swaps() == 0)
 }
