@@ -51,8 +51,8 @@ view Show(act: Text = "", pattern: Text = "") at "/" in Frame {
 
   if pattern.is_empty() {
     <ActScreen key={@index} index={@index} on.finale={@shows_playbill = true}/>
-  } else if siteswap_link.read(pattern) is some(start) {
-    <FreePlay key={pattern} start={start}/>
+  } else if siteswap_link.read(pattern) is some(linked) {
+    <FreePlay linked={linked}/>
   } else {
     <Dropped message="That pattern can’t be juggled here."/>
   }

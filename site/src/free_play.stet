@@ -18,17 +18,38 @@ fn unrestricted(classic: Classic) -> Pattern {
   siteswap_link.read(classic.siteswap) else panic("a classic can't be juggled")
 }
 
-pub view FreePlay(start: Pattern) {
-  var attempt = Attempt(start)
+fn address_of(pattern: Pattern) -> Href { "/?pattern={siteswap_link.encode(pattern)}" }
+
+// `linked` is the pattern in the address. That follows each swap, so a reload, Back or a bookmark
+// finds what the player made.
+pub view FreePlay(linked: Pattern) {
+  var attempt = Attempt(linked)
 
   // Each pattern that's loaded gets a new theater, since it may have other beats and clubs.
   var loads = 0
 
-  // The control that was used is replaced too, so its successor gets the focus.
-  fn load(pattern: Pattern, control: Str) {
+  fn begin(pattern: Pattern) {
     @attempt = Attempt(pattern)
     @loads += 1
-    router.replace("/?pattern={siteswap_link.encode(pattern)}")
+  }
+
+  task follow_address {
+    restart on linked
+
+    if linked != @attempt.pattern() { begin(linked) }
+  }
+
+  task keep_address {
+    restart on @attempt.pattern()
+
+    if linked != @attempt.pattern() { router.replace(address_of(@attempt.pattern())) }
+  }
+
+  // This is a step that Back undoes. The control that was used is replaced with the theater, so its
+  // successor gets the focus.
+  fn load(pattern: Pattern, control: Str) {
+    begin(pattern)
+    router.step(address_of(pattern))
     Window.focus(control)
   }
 
@@ -66,7 +87,7 @@ view SiteswapForm(pattern: Pattern, on.load: Pattern) {
   var text = notation.of_pattern(pattern)
   live written = siteswap_link.read(@text)
 
-  <form on.submit={if @written is some(found) { on.load(found) }}>
+  <form on.submit={if @written is some(found) and found != pattern { on.load(found) }}>
     <label>
       "Or write a siteswap"
       <input
