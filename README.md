@@ -16,7 +16,8 @@ It's written in Stet, whose pages are experimental, and it has only been tried i
 - Both jugglers throw on every beat, right hands and then left. A loop has 4, 6 or 8 beats, and at most 8 clubs.
 - Each pattern has a ceiling, and a swap that would go over it isn't offered, even as a step on the way.
 - Gold is the club that Ada throws on the show's first beat, and ruby is Bo's. A swap changes every lap, as if the show had always gone that way, so clubs on the stage glide to their new places.
-- The browser keeps your best score for each act. A reload forgets the swaps in progress, in free play too.
+- The browser keeps each act's best score, and the swaps that are on its chart. So an act opens as you left it, won or not, and Undo takes those swaps back. If two tabs play one act, the last to move is the one that's kept.
+- Free play keeps its pattern in the address, and Back returns to the one that a classic or a siteswap replaced. Its Undo and Start over go back only as far as the pattern that was last opened.
 
 ## The rules, and what's proved
 
@@ -39,6 +40,7 @@ The proofs stop at those values. No claim says what the page draws or says, or t
 - **The rings** on the chart, for every throw of each act's opening pattern and of three uneven ones. The tests read the class that draws a ring, and not its pixels.
 - **Undo, Redo and Start over,** against a plain model of the game (site/src/plain.tests), on drawn runs of moves and on every run of five from a set of six.
 - **The count, stars and saved best,** which are read off one act's page after each move of eight long runs, and after a reload.
+- **Keeping your swaps,** in an act and in free play, on drawn runs of moves that are broken by a reload, a new tab, or a link and Back.
 - **The words** of every kind of demand, and the figures beneath them, on examples. Previews, news and reasons for refusals are compared with the plain model on drawn patterns.
 - **Pars and hints.** Each par can be reached, and trying every shorter run of swaps finds none that wins. From drawn patterns, the hints' search is compared with that one, up to two swaps deep.
 - **Each club's place** at each beat, against a throw-by-throw simulation, and its color, its motion and the laps of its journey.

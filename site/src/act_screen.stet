@@ -11,8 +11,14 @@ import ./theater { Theater }
 
 pub view ActScreen(index: Int, on.finale) {
   live act = program[index]
-  var attempt = Attempt(program[index].start)
+  var attempt = Attempt.resumed(program[index].start, progress.route(program[index]))
   live is_solved = are_met(@act.goals, @attempt.pattern())
+
+  task keep_route {
+    restart on @attempt.route()
+
+    progress.keep_route(@act, @attempt.route())
+  }
 
   task keep_score {
     run while @is_solved

@@ -53,7 +53,7 @@ fn play_give_it_back(moves: [Move]) -> Int? {
   }
 
   tab.reload()
-  expect tab.texts(css(".score")) == [score_line(0, best)]
+  expect tab.texts(css(".score")) == [score_line(game.swaps(), best)]
   tab.click("Acts")
   expect tab.count(css("a[href$='give-it-back'] .earned"))
     == (best.map(swaps => stars(swaps)) else 0)

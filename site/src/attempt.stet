@@ -6,8 +6,8 @@ import ./hands { Slot }
 import ./pattern { Pattern, Refusal, can_swap }
 import ./solver { Swap, solve }
 
-type Position { pattern: Pattern, swaps: Int = 0 }
-  claim @swaps >= 0
+// The route is the swaps that led here from the start.
+type Position { pattern: Pattern, route: List<Swap> = [] }
 
 // What the last thing that the player did came to.
 pub type News =
@@ -33,8 +33,22 @@ pub fn Attempt.new(start: Pattern) -> Attempt {
   Attempt { start, position: Position { pattern: start } }
 }
 
+// Makes a saved route's swaps again, so that each can be undone. The route may have been saved for
+// another pattern, so this stops at the first swap that can't be made.
+pub fn Attempt.resumed(start: Pattern, route: [Swap]) -> Attempt {
+  var attempt = Attempt(start)
+  for (a, b) in route {
+    if max(a, b) >= start.size() { break }
+    attempt.swap(a, b) catch _ { break }
+  }
+
+  attempt.let_go()
+  attempt
+}
+
 pub fn Attempt.pattern(self) -> Pattern { @position.pattern }
-pub fn Attempt.swaps(self) -> Int { @position.swaps }
+pub fn Attempt.route(self) -> [Swap] { @position.route }
+pub fn Attempt.swaps(self) -> Int { @position.route.size }
 pub fn Attempt.can_undo(self) -> Bool { @history.can_undo() }
 pub fn Attempt.can_redo(self) -> Bool { @history.can_redo() }
 
@@ -55,9 +69,12 @@ pub fn Attempt.pick(edit self, slot: Slot) {
   require slot < @pattern().size()
 
   // A pick makes just the swap that was on offer, which counts as one. Any other pick is free.
-  claim @position == match (old self).offer(slot) {
-    some(pattern) => Position { pattern, swaps: old @swaps() + 1 }
-    none => old @position
+  claim if old @picked is some(first) and (old self).offer(slot) is some(pattern) {
+    @pattern() == pattern
+      and @route() == old @position.route + [(first, slot)]
+      and @swaps() == old @swaps() + 1
+  } else {
+    @position == old @position
   }
 
   // The news of a swap is what it did to the circuits.
@@ -76,7 +93,7 @@ pub fn Attempt.pick(edit self, slot: Slot) {
 fn Attempt.swap(edit self, a: Slot, b: Slot) {
   pattern = @position.pattern.swapped(a, b)
   proof swap_splits_or_joins(@position.pattern, a, b, pattern, a)
-  @move_to(Position { pattern, swaps: @swaps() + 1 })
+  @move_to(Position { pattern, route: @position.route + [(a, b)] })
   @news = if share_circuit(pattern, a, b) { :joined } else { :split }
 }
 

@@ -1,6 +1,6 @@
 import ./notation
 import ./plain { Game, Move, Plain }
-import ./samples { Sample }
+import ./samples { Sample, slot_in }
 
 fn play_both(start: Pattern, moves: [Move]) {
   var attempt = Attempt(start), game = Game(start)
@@ -56,4 +56,28 @@ test "a hint takes no step, and loses none that could be redone" {
   attempt.hint([:tours(:gold)], 1)
   expect attempt.hinted == [0, 1] and attempt.picked is none
   expect not attempt.can_undo() and attempt.can_redo()
+}
+
+test "a saved route gives back the pattern and the count, and can be undone a swap at a time" (
+  sample: Sample,
+  picks: List<u8>,
+) {
+  start = sample.pattern()
+  var played = Attempt(start)
+  for number in picks { played.pick(slot_in(start, number)) }
+
+  var resumed = Attempt.resumed(start, played.route())
+  expect resumed.news is none
+  for _ in 0..=played.swaps() {
+    expect resumed.position == played.position and resumed.can_undo() == played.can_undo()
+    resumed.undo()
+    played.undo()
+  }
+}
+
+test "a saved route is only followed as far as its swaps can be made" {
+  start = notation.known("3 3 3 3 | 3 3 3 3", 4)
+  broken: Swap = each((0, 4), (2, 2), (0, 8), (99, 0))
+  resumed = Attempt.resumed(start, [(0, 1), broken, (2, 3)])
+  expect notation.of_pattern(resumed.pattern()) == "3p 3 3 3 | 3p 3 3 3" and resumed.swaps() == 1
 }

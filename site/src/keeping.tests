@@ -104,3 +104,23 @@ test "after any moves and any detour, the chart is as the player left it" {
     }
   }
 }
+
+test "two tabs keep each other's acts, and neither undoes a swap by being open" {
+  (first, second) = (open_tab("/?act=hot-potato"), open_tab("/?act=crossfire"))
+  idle = open_tab("/?act=hot-potato")
+  swap(first, "Ada, beat 1", "Bo, beat 1")
+  swap(second, "Ada, beat 2", "Bo, beat 2")
+  idle.click("Hint")
+  for tab in [idle, first, second] { tab.reload() }
+  expect charted(first) == "3p 3 3 3 3 3 | 3p 3 3 3 3 3" and charted(idle) == charted(first)
+  expect charted(second) == "3p 3 3p 3p 3p 3p | 3p 3 3p 3p 3p 3p"
+}
+
+test "saved swaps that make no sense cost no stars, and leave the act at its start" {
+  tab = open_tab("/?act=sticky-fingers")
+  swap(tab, "Ada, beat 1", "Bo, beat 1")
+  route = each("junk", "[[0,-1]]", "[[0,12]]", "[[0,7]]")
+  tab.store(:local, "steal-my-clubs.routes", "\{\"by_act\":\{\"sticky-fingers\":{route}}}")
+  tab.reload()
+  expect tab.texts(css(".score")) == ["0 swaps · par 1 · your best 1"]
+}
