@@ -35,6 +35,15 @@ test "reading the help doesn't drop a held throw" {
   expect tab.count(css("dialog")) == 0 and tab.count(css(".picked")) == 1
 }
 
+test "the keys work straight after reading the help that lists them" {
+  tab = open_tab("/")
+  tab.click("Ada, beat 1")
+  tab.click("How to play")
+  tab.click("Close")
+  tab.press("p")
+  expect tab.is_visible("Play")
+}
+
 test "the longest loop fits a phone" {
   tab = open_tab("/?act=whats-yours-is-mine")
   tab.resize(340, 700)
