@@ -7,6 +7,7 @@ import ./act_screen { ActScreen }
 import ./acts { program }
 import ./free_play { FreePlay }
 import ./help { Help }
+import ./keys
 import ./playbill { Playbill }
 import ./progress
 import ./siteswap_link
@@ -15,7 +16,7 @@ var shows_playbill = false
 var shows_help = false
 
 view Frame(children: view()) {
-  <div class="app dark">
+  <div class="app dark" on.keydown={keys.hear(event)}>
     <header>
       <p class="marquee"><img src="/club.svg" alt=""/>"Steal My Clubs"</p>
       <nav>

@@ -60,17 +60,26 @@ test "every key works from every stop of the Tab key, apart from the siteswap fi
     for _ in 0..stop { tab.press("tab") }
     if tab.count(css("#siteswap:focus")) == 1 { continue }
 
+    tab.press("p")
+    expect tab.count(css("button[aria-label='Pause']")) == 1
+    tab.press("n")
+    expect tab.count(css("button[aria-label='Play']")) == 1
+
+    // An open tooltip would take the Escape, but those keys have hidden it.
     tab.press("escape")
     expect tab.count(css(".picked")) == 0
     tab.press("ctrl+z")
     expect charted(tab) == "3p 4 2 3 | 3p 3 3 3"
     tab.press("ctrl+shift+z")
     expect charted(tab) == "3p 4 2 3 | 3p 4 2 3"
-    tab.press("p")
-    expect tab.count(css("button[aria-label='Pause']")) == 1
-    tab.press("n")
-    expect tab.count(css("button[aria-label='Play']")) == 1
   }
+}
+
+test "a key that's pressed with no show on isn't kept for the next one" {
+  tab = open_tab("/?pattern=nonsense")
+  tab.press("p")
+  tab.click("Back to the show")
+  expect tab.is_visible("Pause")
 }
 
 test "the longest loop fits a phone" {

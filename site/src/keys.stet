@@ -1,4 +1,4 @@
-// The keyboard shortcuts, which the theater runs and the help lists.
+// The keyboard shortcuts, which the frame hears, the theater runs and the help lists.
 import widgets/shortcuts { Command }
 
 pub type Action = let_go | undo | redo | pause | next_beat
@@ -10,3 +10,15 @@ pub const commands: List<Command<Action>> = [
   Command { id: Action.pause, label: "Pause or play", keys: "p" },
   Command { id: Action.next_beat, label: "Next beat", keys: "n" },
 ]
+
+var listener = shortcuts.Listener()
+var pressed: Action? = none
+
+pub fn hear(event: KeyEvent) { @pressed = @listener.press(event, commands) }
+
+// Waits for a shortcut. Any that was pressed before this call is passed over.
+pub fn next() -> Action {
+  @pressed = none
+  await until @pressed is not none
+  @pressed else panic("the wait ended with no key")
+}

@@ -1,5 +1,4 @@
 // The layout round a pattern that's being played with.
-import widgets/shortcuts
 import ./attempt { Attempt }
 import ./board { Board }
 import ./journeys { Journeys }
@@ -10,24 +9,21 @@ import ./stage { Stage }
 // `brief` says what the player is here to do, `tools` goes beside Undo, and the children go over
 // the stage.
 pub view Theater(edit attempt: Attempt, brief: view(), tools: view(), children: view()) {
-  var listener = shortcuts.Listener()
-
   task open_the_show { playback.rewind() }
 
-  fn run(command: keys.Action) {
-    match command {
-      :let_go => @attempt.let_go()
-      :undo => @attempt.undo()
-      :redo => @attempt.redo()
-      :pause => playback.toggle()
-      :next_beat => playback.step()
+  task obey_keys {
+    loop {
+      match await keys.next() {
+        :let_go => @attempt.let_go()
+        :undo => @attempt.undo()
+        :redo => @attempt.redo()
+        :pause => playback.toggle()
+        :next_beat => playback.step()
+      }
     }
   }
 
-  <main
-    class="theater"
-    on.keydown={if @listener.press(event, keys.commands) is some(command) { run(command) }}
-  >
+  <main class="theater">
     <div class="side">
       <section class="brief panel">brief()</section>
       <Journeys pattern={@attempt.pattern()}/>
