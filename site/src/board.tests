@@ -94,6 +94,24 @@ test "picking a throw twice lets go of it" {
   expect tab.count(css(".picked, .offered")) == 0 and tab.is_disabled("Undo")
 }
 
+test "Enter that's held a moment too long doesn't pick the throw again" {
+  tab = open_tab("/")
+  tab.focus("Ada, beat 1")
+  tab.key_down("enter")
+  tab.key_repeat("enter")
+  tab.key_up("enter")
+  expect tab.count(css(".picked")) == 1
+}
+
+test "a swap that's refused from the keyboard says so, wherever the pointer is" {
+  tab = open_tab("/")
+  tab.click("Ada, beat 1")
+  tab.focus("Bo, beat 4")
+  tab.hover("Bo, beat 2")
+  tab.press("enter")
+  expect commentary(tab) == "No swap: Bo’s throw on beat 4 wouldn’t land after it leaves."
+}
+
 test "Undo drops a half-made swap, and takes back Start over too" {
   tab = open_tab("/")
   swap(tab, "Ada, beat 1", "Ada, beat 2")
