@@ -1,3 +1,4 @@
+import random
 import test_tabs { BrowserTab, css, open_tab }
 import ./acts { program }
 import ./plain { Plain }
@@ -110,6 +111,28 @@ test "a swap that's refused from the keyboard says so, wherever the pointer is" 
   tab.hover("Bo, beat 2")
   tab.press("enter")
   expect commentary(tab) == "No swap: Bo’s throw on beat 4 wouldn’t land after it leaves."
+}
+
+test "a key on a throw does what one click does, however long it's held and wherever the pointer is" {
+  var rng = random.new(each(0..3))
+  (clicked, keyed) = (open_tab("/"), open_tab("/", browser: "another"))
+  for tab in [clicked, keyed] { tab.click("Pause") }
+
+  pattern = Plain.of(program[0].start)
+  labels = pattern.tosses.map(toss => toss.label())
+  for _ in 0..20 {
+    (label, key) = (labels[rng.below(labels.size)], ["enter", "space"][rng.below(2)])
+    clicked.click(label)
+
+    keyed.focus(label)
+    keyed.hover(labels[rng.below(labels.size)])
+    keyed.key_down(key)
+    for _ in 0..rng.below(4) { keyed.key_repeat(key) }
+    keyed.key_up(key)
+
+    expect charted(keyed) == charted(clicked) and commentary(keyed) == commentary(clicked)
+    expect marked(keyed, pattern, "picked") == marked(clicked, pattern, "picked")
+  }
 }
 
 test "Undo drops a half-made swap, and takes back Start over too" {
