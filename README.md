@@ -41,7 +41,7 @@ The proofs stop at those values. No claim says what the page draws or says, or t
 - **Undo, Redo and Start over,** against a plain model of the game (site/src/plain.tests), on drawn runs of moves and on every run of five from a set of six.
 - **The count, stars and saved best,** which are read off one act's page after each move of eight long runs, and after a reload.
 - **Keeping your swaps,** in an act and in free play, on drawn runs of moves that are broken by a reload, a new tab, or a link and Back.
-- **The keys,** from each place that Tab stops in an act and in free play.
+- **The keys,** from each place that Tab stops in an act and in free play. Enter and Space on a throw are compared with a click.
 - **The words** of every kind of demand, and the figures beneath them, on examples. Previews, news and reasons for refusals are compared with the plain model on drawn patterns.
 - **Pars and hints.** Each par can be reached, and trying every shorter run of swaps finds none that wins. From drawn patterns, the hints' search is compared with that one, up to two swaps deep.
 - **Each club's place** at each beat, against a throw-by-throw simulation, and its color, its motion and the laps of its journey.

@@ -68,6 +68,13 @@ view Throw(attempt: Attempt, slot: Slot, dye: Dye, layout: Layout, on.pick, on.p
   live is_refused = attempt.picked is not none and not @is_picked and not @is_offered
   live siteswap = notation.of_throw(attempt.pattern(), slot)
 
+  // The pointer may have moved to another throw since this one got the focus.
+  fn pick_by_key(press: KeyEvent) {
+    if press.repeat { return }
+    on.point()
+    on.pick()
+  }
+
   <g
     class="repeats dye-{dye.name}"
     role="presentation"
@@ -92,8 +99,8 @@ view Throw(attempt: Attempt, slot: Slot, dye: Dye, layout: Layout, on.pick, on.p
       aria-label={wording.slot_label(slot)}
       aria-description={wording.describe_throw(attempt.pattern(), slot)}
       aria-pressed={@is_picked}
-      on.keydown.enter={on.pick()}
-      on.keydown.space.prevent={on.pick()}
+      on.keydown.enter={pick_by_key(event)}
+      on.keydown.space.prevent={pick_by_key(event)}
       on.focus={on.point()}
       on.blur={on.leave()}
     >
