@@ -45,7 +45,7 @@ The proofs stop at those values. No claim says what the page draws or says, or t
 - **The words** of every kind of demand, and the figures beneath them, on examples. Previews, news and reasons for refusals are compared with the plain model on drawn patterns.
 - **Pars and hints.** Each par can be reached, and trying every shorter run of swaps finds none that wins. From drawn patterns, the hints' search is compared with that one, up to two swaps deep.
 - **Each club's place** at each beat, against a throw-by-throw simulation, and its color, its motion and the laps of its journey.
-- **Reading siteswaps and links.** Whatever is read is proved to keep the rules above, but not to be what was written.
+- **Reading siteswaps and links.** Whatever is read is proved to keep the rules above. That it's what was written is tested on drawn patterns, each with one throw changed to every height from -12 to 12.
 
 A few things are checked as the page runs, and would panic if they failed: that a picked throw is on the chart, that there's a color for each circuit, and that each throw has a club and each club a throw.
 
