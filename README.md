@@ -33,7 +33,7 @@ These are proved for every pattern:
 - A club's circuit is exactly the throws that it will ever make, by where they really land. The list of circuits has each throw on just one.
 - A swap splits the two throws' circuit if they share one, and otherwise joins their circuits. Every other circuit stays as it was.
 - All ten kinds of goal get the verdict that watching for ever would give, and a set of goals is met just when each one is. Shares of the catches are counted each time that the prize is back where it began.
-- With a throw held, the swaps on offer are exactly the legal ones. Picking one makes that swap, adds one to the count, and records rightly whether it split or joined. Any other pick, a hint, or letting go changes neither the pattern nor the count.
+- Any throw can be picked up, and a refused swap keeps hold of it. With a throw held, the swaps on offer are exactly the legal ones. Picking one makes that swap, adds one to the count, and records rightly whether it split or joined. Any other pick, a hint, or letting go changes neither the pattern nor the count.
 
 The proofs stop at those values. No claim says what the page draws or says, or that a button calls the right function. These are only tested:
 

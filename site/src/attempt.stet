@@ -77,6 +77,16 @@ pub fn Attempt.pick(edit self, slot: Slot) {
     @position == old @position
   }
 
+  // A throw can always be picked up. It's held until it's picked again, or swapped.
+  claim @picked == match old @picked {
+    none => some(slot)
+    some(first) => if first == slot or can_swap(old @pattern(), first, slot) {
+      none
+    } else {
+      some(first)
+    }
+  }
+
   // The news of a swap is what it did to the circuits.
   claim if old @picked is some(first) and can_swap(old @pattern(), first, slot) {
     @news == if share_circuit(old @pattern(), first, slot) { News.split } else { News.joined }
@@ -118,7 +128,7 @@ pub fn Attempt.hint(edit self, goals: [Goal], limit: Int) {
 }
 
 pub fn Attempt.let_go(edit self) {
-  claim @position == old @position
+  claim @position == old @position and @picked is none
 
   @hinted = []
   @picked = none
