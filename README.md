@@ -59,8 +59,8 @@ It's all in site/src. The proofs/ folder at the top has proofs that `stet prove`
 | What they're proved against, and the lemmas | endless, proofs/ |
 | Puzzles | acts, classics, solver, attempt, notation, siteswap_link |
 | Geometry and words | point, chart_layout, motion, wording, goal_wording |
-| Shared state | playback, progress |
-| Screens | app, act_screen, free_play, theater, keys, playbill, help |
+| Shared state | playback, progress, keys |
+| Screens | app, act_screen, free_play, theater, playbill, help |
 | Their parts | board, chart, stage, performers, scenery, journeys, applause |
 
 The page uses Stet's look, icons, dialogs, menus, toasts, tooltips, shortcuts and undo. It leaves out extra/zoomable, since the chart is laid out to fit a phone whole, and tabs, since the acts and free play are links with their own addresses.
