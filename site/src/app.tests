@@ -82,6 +82,19 @@ test "a key that's pressed with no show on isn't kept for the next one" {
   expect tab.is_visible("Pause")
 }
 
+test "/index.html opens the act that / would" {
+  expect open_tab("/index.html").texts(css("h1")) == ["Sticky fingers"]
+  expect open_tab("/index.html?act=hot-potato").texts(css("h1")) == ["Hot potato"]
+}
+
+test "a swap in a pattern opened at /index.html can be undone, and outlasts a reload" {
+  tab = open_tab("/index.html?pattern=3p-3-3-3_3p-3-3-3")
+  swap(tab, "Ada, beat 1", "Bo, beat 1")
+  expect charted(tab) == "3 3 3 3 | 3 3 3 3" and not tab.is_disabled("Undo")
+  tab.reload()
+  expect charted(tab) == "3 3 3 3 | 3 3 3 3"
+}
+
 test "the longest loop fits a phone" {
   tab = open_tab("/?act=whats-yours-is-mine")
   tab.resize(340, 700)
