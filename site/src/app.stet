@@ -1,6 +1,7 @@
 // The frame of the page, and the choice of what's on stage.
 import calls { CallError }
 import icons { Icon }
+import router
 import widgets/toasts
 import widgets/tooltips
 import ./act_screen { ActScreen }
@@ -57,6 +58,12 @@ view Show(act: Text = "", pattern: Text = "") at "/" in Frame {
   } else {
     <Dropped message="That pattern can’t be juggled here."/>
   }
+}
+
+// Hosts link to this address. A screen starts over when its path changes, so this moves to / at
+// once, before there are any swaps to lose.
+view Index() at "/index.html" in Frame {
+  task go_to_show { router.replace(router.with_current_query("/")) }
 }
 
 view NotFound(error: CallError) at else in Frame {
