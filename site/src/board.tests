@@ -2,7 +2,7 @@ import random
 import test_tabs { BrowserTab, css, open_tab }
 import ./acts { program }
 import ./plain { Plain }
-import ./playing { charted, commentary, marked, swap }
+import ./playing { charted, commentary, drawn_with, marked, swap }
 import ./siteswap_link
 
 with test_tabs
@@ -34,13 +34,36 @@ test "a swap that would land a throw as it leaves isn't offered, and says why" {
   expect charted(tab) == "3p 3 3 3 3 3 | 3p 3 3 3 3 3"
 }
 
+const sticky_fingers = Plain.of(program[0].start)
+
+// With Ada's beat 1 held, this is every other throw but the two on beat 4.
+const nine_offers: List<Int> = [1, 2, 3, 4, 5, 8, 9, 10, 11]
+
+test "no ring is drawn until a throw is held, and then nine are" {
+  tab = open_tab("/")
+  expect drawn_with(tab, sticky_fingers, "ring").is_empty()
+  tab.click("Ada, beat 1")
+  expect drawn_with(tab, sticky_fingers, "ring") == nine_offers
+}
+
+test "a click just outside a disc picks it, though its ring is hidden" {
+  tab = open_tab("/")
+  tab.click("Pause")
+
+  // Bo's beat 2 is at (330, 234), and a disc's radius is 19.
+  tab.point_at(css(".chart"), 353.0, 234.0)
+  tab.pointer_down()
+  tab.pointer_up()
+  expect marked(tab, sticky_fingers, "picked") == [3]
+}
+
 fn expect_rings_of_every_throw(tab: BrowserTab, pattern: Plain) {
   tab.click("Pause")
   slots = List.filled_by(pattern.tosses.size, slot => slot)
   for held, toss in pattern.tosses {
     tab.click(toss.label())
     legal = slots.filter(other => pattern.swapped(held, other) is not none)
-    expect marked(tab, pattern, "offered") == legal
+    expect marked(tab, pattern, "offered") == legal and drawn_with(tab, pattern, "ring") == legal
     expect marked(tab, pattern, "refused")
       == slots.filter(other => other != held and not legal.has(other))
     tab.click(toss.label())

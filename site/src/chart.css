@@ -38,12 +38,13 @@ text { fill: var(--muted-foreground); font-size: 14px; text-anchor: middle; domi
 .refused .disc { stroke-opacity: 0.3; }
 .refused text { opacity: 0.35; }
 
-/* The ring is there even when it can't be seen, which makes the throw easier to hit. */
-.ring { fill: transparent; stroke-width: 1.5; }
-.offered .ring { stroke: #fff; }
-.hinted:not(.picked) .ring { stroke: #6ee7a2; stroke-width: 5; }
+/* A ring that's hidden still takes clicks, which makes the throw easier to hit. The tests can see
+   visibility but not color, so that's what turns a ring on. */
+.ring { visibility: hidden; pointer-events: all; fill: none; stroke: #fff; stroke-width: 1.5; }
+.offered .ring { visibility: visible; }
+.hinted:not(.picked) .ring { visibility: visible; stroke: #6ee7a2; stroke-width: 5; }
 .throw { outline: none; }
-.throw:focus-visible .ring { stroke: #fff; stroke-width: 4; stroke-dasharray: 14 6.4; }
+.throw:focus-visible .ring { visibility: visible; stroke: #fff; stroke-width: 4; stroke-dasharray: 14 6.4; }
 
 @media (prefers-reduced-motion: reduce) {
   .line path { transition: none; }
