@@ -46,6 +46,14 @@ test "no ring is drawn until a throw is held, and then nine are" {
   expect drawn_with(tab, sticky_fingers, "ring") == nine_offers
 }
 
+test "the focus on a refused throw doesn't ring it" {
+  tab = open_tab("/")
+  tab.click("Ada, beat 1")
+  for _ in 0..6 { tab.press("tab") }
+  expect tab.is_focused("Ada, beat 4")
+  expect drawn_with(tab, sticky_fingers, "ring") == nine_offers
+}
+
 test "a click just outside a disc picks it, though its ring is hidden" {
   tab = open_tab("/")
   tab.click("Pause")
