@@ -95,6 +95,29 @@ test "and so it does in a pattern of uneven heights" {
   expect_rings_of_every_throw(open_tab("/?pattern={link}"), Plain.of(pattern))
 }
 
+test "with a throw held, the rings are the legal swaps, whatever has the focus, pointer or hint" {
+  set_time_limit(120s)
+  (has_hint, act) = (each(true, false), program[each(1, 3)])
+  (tab, pattern) = (open_tab("/?act={act.id}"), Plain.of(act.start))
+  tab.click("Pause")
+  if has_hint { tab.click("Hint") }
+  slots = act.start.slots()
+  for held, toss in pattern.tosses {
+    tab.click(toss.label())
+    legal = slots.filter(other => pattern.swapped(held, other) is not none)
+    expect drawn_with(tab, pattern, "ring") == legal
+
+    tab.focus("Tempo")
+    for other in pattern.tosses {
+      tab.hover(other.label())
+      tab.press("tab")
+      expect tab.is_focused(other.label()) and drawn_with(tab, pattern, "ring") == legal
+    }
+
+    tab.click(toss.label())
+  }
+}
+
 test "a swap that would hit the ceiling is refused" {
   tab = open_tab("/")
   swap(tab, "Ada, beat 2", "Ada, beat 4")
