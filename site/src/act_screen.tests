@@ -1,8 +1,8 @@
 import random
 import test_tabs { css, open_tab }
 import ./notation
-import ./plain { Game, Move }
-import ./playing { commentary, expect_board, play, swap }
+import ./plain { Game, Move, Plain }
+import ./playing { commentary, drawn_with, expect_board, play, swap }
 import ./wording { slot_label }
 
 with test_tabs
@@ -120,6 +120,17 @@ test "a hint names and marks two throws, until a swap is made" {
   expect tab.count(css(".hinted [aria-label$='beat 1']")) == 2
   tab.click("Bo, beat 1")
   expect tab.count(css(".hinted")) == 0
+}
+
+test "a hint's ring leaves a throw while it's refused, and then comes back" {
+  tab = open_tab("/?act=give-it-back")
+  pattern = Plain.of(program[1].start)
+  tab.click("Hint")
+  expect drawn_with(tab, pattern, "ring") == [0, 1]
+  tab.click("Ada, beat 3")
+  expect drawn_with(tab, pattern, "ring") == [2, 3, 5, 6, 7]
+  tab.click("Ada, beat 3")
+  expect drawn_with(tab, pattern, "ring") == [0, 1]
 }
 
 test "a hint says when starting over is shorter" {

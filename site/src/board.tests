@@ -50,7 +50,7 @@ test "the focus on a refused throw doesn't ring it" {
   tab = open_tab("/")
   tab.click("Ada, beat 1")
   for _ in 0..6 { tab.press("tab") }
-  expect tab.is_focused("Ada, beat 4")
+  expect tab.is_focused("Ada, beat 4") and drawn_with(tab, sticky_fingers, "corners") == [6]
   expect drawn_with(tab, sticky_fingers, "ring") == nine_offers
 }
 
@@ -108,10 +108,11 @@ test "with a throw held, the rings are the legal swaps, whatever has the focus, 
     expect drawn_with(tab, pattern, "ring") == legal
 
     tab.focus("Tempo")
-    for other in pattern.tosses {
+    for focused, other in pattern.tosses {
       tab.hover(other.label())
       tab.press("tab")
       expect tab.is_focused(other.label()) and drawn_with(tab, pattern, "ring") == legal
+      expect drawn_with(tab, pattern, "corners") == [focused]
     }
 
     tab.click(toss.label())

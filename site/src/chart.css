@@ -42,9 +42,12 @@ text { fill: var(--muted-foreground); font-size: 14px; text-anchor: middle; domi
    visibility but not color, so that's what turns a ring on. */
 .ring { visibility: hidden; pointer-events: all; fill: none; stroke: #fff; stroke-width: 1.5; }
 .offered .ring { visibility: visible; }
-.hinted:not(.picked) .ring { visibility: visible; stroke: #6ee7a2; stroke-width: 5; }
+.hinted:not(.picked, .refused) .ring { visibility: visible; stroke: #6ee7a2; stroke-width: 5; }
+
+/* A ring means "pick this", so the focus has neither the shape nor the color of one. */
 .throw { outline: none; }
-.throw:focus-visible .ring { visibility: visible; stroke: #fff; stroke-width: 4; stroke-dasharray: 14 6.4; }
+.corners { visibility: hidden; fill: none; stroke: #6cb8ff; stroke-width: 3.5; }
+.throw:focus-visible .corners { visibility: visible; }
 
 @media (prefers-reduced-motion: reduce) {
   .line path { transition: none; }

@@ -105,6 +105,7 @@ view Throw(attempt: Attempt, slot: Slot, dye: Dye, layout: Layout, on.pick, on.p
       on.blur={on.leave()}
     >
       <Disc center={layout.spot(slot)} text={@siteswap}/>
+      <FocusMark center={layout.spot(slot)}/>
     </g>
   </g>
 }
@@ -115,6 +116,15 @@ view Disc(center: Point, text: Str) {
     <circle class="disc" r="19"/>
     <text>{text}</text>
   </g>
+}
+
+// The four corners of a square round a disc.
+view FocusMark(center: Point) {
+  <path
+    class="corners"
+    transform="translate({center.svg()})"
+    d="M -26 -16 V -26 H -16 M 16 -26 H 26 V -16 M 26 16 V 26 H 16 M -16 26 H -26 V 16"
+  />
 }
 
 // Shows where a prize sets off, which color alone can't once the two share a circuit.
