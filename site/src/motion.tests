@@ -21,3 +21,14 @@ test "no club jumps as it's caught or thrown" (sample: Sample, beat: u8) {
     }
   }
 }
+
+// The scene runs from (-310, 0) to (310, 382), and no part of a club is over 31 from its center.
+test "no club leaves the scene" (sample: Sample, beat: u8) {
+  pattern = sample.pattern()
+  for club in clubs_of(pattern) {
+    for tenth in 0..10 {
+      center = club_at(pattern, club, F64(beat) + F64(tenth) / 10.0).center
+      expect center.x.abs() + 31.0 <= 310.0 and 31.0 <= center.y <= 382.0 - 31.0
+    }
+  }
+}
