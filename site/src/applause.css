@@ -1,13 +1,11 @@
 .applause {
-  position: absolute;
-  bottom: 3rem;
-  left: 50%;
-  translate: -50%;
+  position: relative;
   display: flex;
-  flex-direction: column;
   align-items: center;
-  gap: 0.3rem;
-  padding: 0.7rem 1rem 0.8rem;
+  align-self: center;
+  gap: 0.75rem;
+  margin-top: 0.4rem;
+  padding: 0.3rem 0.4rem 0.3rem 0.8rem;
   border: 1px solid #ffc83d80;
   border-radius: 14px;
   background: #140d1fe6;
@@ -17,7 +15,7 @@
 }
 
 strong { font-family: var(--font-heading); }
-small { margin-bottom: 0.25rem; color: var(--muted-foreground); font-size: 0.8rem; }
+small { color: var(--muted-foreground); font-size: 0.8rem; }
 
 .stars { display: inline-flex; gap: 0.1em; color: #6f6288; }
 .earned { color: var(--gold); }
@@ -36,8 +34,7 @@ small { margin-bottom: 0.25rem; color: var(--muted-foreground); font-size: 0.8re
   .confetti i { animation: fall 2.2s ease-in; }
 }
 
-/* There's no room between the jugglers on a phone. */
 @media (width < 700px) {
-  .applause { top: 0.4rem; bottom: auto; flex-direction: row; gap: 0.6rem; padding: 0.3rem 0.4rem 0.3rem 0.8rem; font-size: 1rem; }
+  .applause { gap: 0.6rem; font-size: 1rem; }
   small { display: none; }
 }

@@ -50,3 +50,13 @@ test "the card is in full view and clear of the scene, in a window of any shape"
     }
   }
 }
+
+test "the card doesn't move the chart, and the tent doesn't cover it" {
+  tab = open_tab("/")
+  tab.resize(each(1280, 390), 800)
+  before = tab.bounding_box(css(".chart"))
+  swap(tab, "Ada, beat 1", "Bo, beat 1")
+  expect tab.bounding_box(css(".chart")) == before
+  tab.click("Next act")
+  expect tab.texts(css("h1")) == ["Give it back"]
+}

@@ -1,5 +1,8 @@
-.stage { position: relative; flex: 1; min-height: min(15rem, 58vw); overflow: hidden; }
-.scene { position: absolute; inset: 0; width: 100%; height: 100%; }
+.stage { position: relative; display: flex; flex: 1; flex-direction: column-reverse; min-height: min(15rem, 58vw); overflow: hidden; }
+
+/* The scene shrinks to make room for what's above it, so the chart stays put. Only the tent spills
+   out of it. */
+.scene { flex: 1 1 0px; width: 100%; min-height: 0; overflow: visible; }
 
 .gold { --prize: var(--gold); }
 .ruby { --prize: var(--ruby); }

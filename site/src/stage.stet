@@ -22,7 +22,8 @@ fn Glide.pose(self, number: Int, time: F64) -> Pose {
   club_at(@from.pattern, @from.clubs[number], time).toward(target, @share * (2.0 - @share))
 }
 
-// The pattern may only change by swaps, which keep the number of clubs.
+// The pattern may only change by swaps, which keep the number of clubs. The children get a row of
+// their own, above the scene.
 pub view Stage(pattern: Pattern, children: view()) {
   var glide = Glide { from: Routine(pattern), to: Routine(pattern), share: 1.0 }
 

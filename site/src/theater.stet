@@ -6,8 +6,8 @@ import ./keys
 import ./playback
 import ./stage { Stage }
 
-// `brief` says what the player is here to do, `tools` goes beside Undo, and the children go over
-// the stage.
+// `brief` says what the player is here to do, `tools` goes beside Undo, and the children go at
+// the top of the stage.
 pub view Theater(edit attempt: Attempt, brief: view(), tools: view(), children: view()) {
   task open_the_show { playback.rewind() }
 
