@@ -19,6 +19,25 @@ It's written in Stet, whose pages are experimental, and it has only been tried i
 - The browser keeps each act's best score, and the swaps that are on its chart. So an act opens as you left it, won or not, and Undo takes those swaps back. If two tabs play one act, the last to move is the one that's kept.
 - Free play keeps its pattern in the address, and Back returns to the one that a classic or a siteswap replaced. Its Undo and Start over go back only as far as the pattern that was last opened.
 
+## Siteswaps
+
+Free play's field and the `pattern` in a link both take a siteswap such as `<3p 3 3|3p 3 3>`.
+
+- Ada's throws come first, then a `|` or `_`, then Bo's. One pair of `<` `>` may enclose the whole.
+- Every digit is a throw, so `12` is a 1 and a 2. A `p` or `P` straight after it makes it a pass.
+- Spaces between throws are optional. A dash goes only between two throws, and touches both.
+- Each juggler may have 1, 2, 3, 4, 6 or 8 throws, the same number for both. They're repeated to fill the shortest loop of 4, 6 or 8 beats that holds a whole number of repeats, and has at least as many beats as the highest throw.
+- The chart, the field and the links that the page makes give the whole loop. Its ceiling is 4 if it has 4 beats, and otherwise 6.
+
+A refusal changes nothing on the chart, and gives just the first of these reasons that applies:
+
+1. It isn't in this form, which includes a juggler with no throws. An example is shown.
+2. The rows differ in length. Both counts are given.
+3. The length is 5, 7 or over 8.
+4. A height is 0 or over 6. The first such throw is named.
+5. Throws collide. Two that do are named by their beats in the whole loop, with the hand where they meet.
+6. It takes over 8 clubs. The number is given.
+
 ## The rules, and what's proved
 
 The claims about catches, circuits and goals are measured against the show as someone would see it who watched for ever. site/src/endless.stet defines that from a pattern's landings, with none of the game's code, and `Goal.is_seen_in` says what each goal means there. Those definitions are taken on trust, so read them first.
