@@ -53,7 +53,7 @@ view Show(act: Text = "", pattern: Text = "") at "/" in Frame {
 
   if pattern.is_empty() {
     <ActScreen key={@index} index={@index} on.finale={@shows_playbill = true}/>
-  } else if siteswap_link.read(pattern) is some(linked) {
+  } else if siteswap_link.read(pattern) is :accepted(linked) {
     <FreePlay linked={linked}/>
   } else {
     <Dropped message="That pattern can’t be juggled here."/>

@@ -15,7 +15,8 @@ pub const default_pattern = siteswap_link.encode(unrestricted(:three_count))
 
 // A classic under the highest ceiling that it can have.
 fn unrestricted(classic: Classic) -> Pattern {
-  siteswap_link.read(classic.siteswap) else panic("a classic can't be juggled")
+  :accepted(pattern) = siteswap_link.read(classic.siteswap) else panic("a classic can't be juggled")
+  pattern
 }
 
 fn address_of(pattern: Pattern) -> Href { "/?pattern={siteswap_link.encode(pattern)}" }
@@ -87,23 +88,25 @@ view SiteswapForm(pattern: Pattern, on.load: Pattern) {
   var text = notation.of_pattern(pattern)
   live written = siteswap_link.read(@text)
 
-  <form on.submit={if @written is some(found) and found != pattern { on.load(found) }}>
+  <form on.submit={if @written is :accepted(found) and found != pattern { on.load(found) }}>
     <label>
       "Or write a siteswap"
       <input
         id="siteswap"
         spellcheck="false"
         autocapitalize="off"
-        aria-invalid={@written is none}
+        aria-invalid={@written is :refused(_)}
         value={edit @text}
       />
     </label>
-    if @written is none {
+    if @written is :refused(_) {
       <small class="muted">
         "Write 4, 6 or 8 throws for Ada, a | and as many for Bo. No two may land together, or be higher than 6 or the number of beats. There are 8 clubs at most."
       </small>
     }
-    if @written != pattern { <button disabled={@written is none}>"Juggle it"</button> }
+    if @written != :accepted(pattern) {
+      <button disabled={@written is :refused(_)}>"Juggle it"</button>
+    }
   </form>
 }
 

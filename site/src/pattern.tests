@@ -34,3 +34,7 @@ test "making a swap again undoes it" (sample: Sample, first: u8, second: u8) {
   once = pattern.swapped(a, b) catch _ { return }
   expect once != pattern and once.swapped(b, a) == pattern
 }
+
+test "a pattern with a throw over the ceiling is refused" {
+  expect Pattern.of(known("4 2 3 3 | 3 3 3 3", 4).landings, 3) is none
+}

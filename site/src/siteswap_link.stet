@@ -1,22 +1,13 @@
 // Patterns that come from outside, in an address or a field.
-import ./clubs { Dye }
 import ./notation
 import ./pattern { Pattern }
+import ./siteswap { Fault }
 
-// The tent has room for a 6, but no throw may be longer than its loop.
-pub fn read(text: Str) -> Pattern? {
-  if has_stray_dash(text) { return none }
-  siteswap = text.lower_ascii().replace("-", " ").replace("_", "|")
-  pattern = try [6, 4].filter_map(ceiling => notation.parse(siteswap, ceiling)).first()
+pub type Reading = accepted(Pattern) | refused(Fault)
 
-  // Each club may end up on a circuit of its own, which needs a color.
-  if pattern.club_count() <= Dye.all.size { pattern } else { none }
-}
-
-// A dash only goes between two throws. Any other may be a minus sign, which mustn't be skipped.
-fn has_stray_dash(text: Str) -> Bool {
-  runs = text.replace("_", " ").replace("|", " ")
-  runs.words().list().any(run => run.starts_with("-") or run.ends_with("-") or run.contains("--"))
+pub fn read(text: Str) -> Reading {
+  written = notation.parse(text.lower_ascii().replace("_", "|")) else return :refused(:malformed)
+  :accepted(written.pattern() catch fault { return :refused(fault) })
 }
 
 // This uses only characters that an address doesn't have to escape.
