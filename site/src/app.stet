@@ -12,6 +12,7 @@ import ./keys
 import ./playbill { Playbill }
 import ./progress
 import ./siteswap_link
+import ./wording
 
 var shows_playbill = false
 var shows_help = false
@@ -53,10 +54,12 @@ view Show(act: Text = "", pattern: Text = "") at "/" in Frame {
 
   if pattern.is_empty() {
     <ActScreen key={@index} index={@index} on.finale={@shows_playbill = true}/>
-  } else if siteswap_link.read(pattern) is :accepted(linked) {
-    <FreePlay linked={linked}/>
   } else {
-    <Dropped message="That pattern can’t be juggled here."/>
+    match siteswap_link.read(pattern) {
+      :accepted(linked) => <FreePlay linked={linked}/>
+      :refused(fault) =>
+        <Dropped message="That pattern can’t be juggled here." reason={wording.describe_fault(fault)}/>
+    }
   }
 }
 
@@ -70,6 +73,10 @@ view NotFound(error: CallError) at else in Frame {
   <Dropped message={error.message}/>
 }
 
-view Dropped(message: Str) {
-  <main class="flow"><h1>{message}</h1><a href="/">"Back to the show"</a></main>
+view Dropped(message: Str, reason: Str = "") {
+  <main class="flow">
+    <h1>{message}</h1>
+    if not reason.is_empty() { <p>{reason}</p> }
+    <a href="/">"Back to the show"</a>
+  </main>
 }

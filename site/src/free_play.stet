@@ -10,6 +10,7 @@ import ./notation
 import ./pattern { Pattern }
 import ./siteswap_link
 import ./theater { Theater }
+import ./wording
 
 pub const default_pattern = siteswap_link.encode(unrestricted(:three_count))
 
@@ -96,13 +97,12 @@ view SiteswapForm(pattern: Pattern, on.load: Pattern) {
         spellcheck="false"
         autocapitalize="off"
         aria-invalid={@written is :refused(_)}
+        aria-describedby={if @written is :refused(_) { "fault" }}
         value={edit @text}
       />
     </label>
-    if @written is :refused(_) {
-      <small class="muted">
-        "Write 4, 6 or 8 throws for Ada, a | and as many for Bo. No two may land together, or be higher than 6 or the number of beats. There are 8 clubs at most."
-      </small>
+    if @written is :refused(fault) {
+      <small id="fault" class="muted">{wording.describe_fault(fault)}</small>
     }
     if @written != :accepted(pattern) {
       <button disabled={@written is :refused(_)}>"Juggle it"</button>

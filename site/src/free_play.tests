@@ -43,3 +43,70 @@ test "a link to a pattern that collides says so" {
   tab.click("Back to the show")
   expect tab.texts(css("h1")) == ["Sticky fingers"]
 }
+
+const form = "Write Ada’s throws, a | and then Bo’s, as in <3p 3 3|3p 3 3>."
+
+const refusals: List<(Text, Text)> = [
+  ("<3p 3|3p 3", form),
+  ("3 3 3 -3 | 3 3 3 3", form),
+  ("3p 3 3 | 3p 3", "The rows differ in length: Ada has 3 throws and Bo has 2."),
+  ("3|12", "The rows differ in length: Ada has 1 throw and Bo has 2."),
+  ("73333|33333", "Each row has 5 throws, but its length must be 1, 2, 3, 4, 6 or 8."),
+  ("7 1 | 3 3", "Ada’s throw on beat 1 is 7 high, but a height must be from 1 to 6."),
+  ("3 3 | 6 0", "Bo’s throw on beat 2 is 0 high, but a height must be from 1 to 6."),
+  ("4 3 3 3 | 3 3 3 3", "Ada’s throws on beats 1 and 2 meet in Ada’s right hand."),
+  ("3333|3334", "Bo’s throws on beats 1 and 4 meet in Bo’s left hand."),
+  ("3p-3-3-3_3-3-3-3", "Ada’s and Bo’s throws on beat 1 meet in Bo’s left hand."),
+  ("3333|4p333", "Bo’s throw on beat 1 and Ada’s throw on beat 2 meet in Ada’s right hand."),
+  ("5|4", "It takes 9 clubs, and 8 is the most."),
+]
+
+test "the field gives one reason for a refusal, and leaves the chart as it was" {
+  tab = open_tab("/?pattern=3p-3-3-3_3p-3-3-3")
+  swap(tab, "Ada, beat 2", "Ada, beat 3")
+  for (text, reason) in refusals {
+    tab.type("Or write a siteswap", text)
+    tab.press("enter")
+    expect tab.texts(css("form small")) == [reason] and tab.is_disabled("Juggle it")
+    expect charted(tab) == "3p 4 2 3 | 3p 3 3 3" and not tab.is_disabled("Undo")
+    expect tab.address() == "/?pattern=3p-4-2-3_3p-3-3-3"
+  }
+}
+
+test "a link is refused for the same reason" {
+  (text, reason) = refusals[each(0..refusals.size)]
+  tab = open_tab("/?pattern={text.replace(" ", "%20")}")
+  expect tab.texts(css("main p")) == [reason] and tab.count(css(".chart")) == 0
+}
+
+// Each has what's written, the whole loop, and the loop's clubs and ceiling.
+const shorthands: List<(Text, Text, Text, Text)> = [
+  ("<3p 3 3|3p 3 3>", "3p 3 3 3p 3 3 | 3p 3 3 3p 3 3", "6", "6"),
+  ("3p33|3p33", "3p 3 3 3p 3 3 | 3p 3 3 3p 3 3", "6", "6"),
+  ("3p33_3p33", "3p 3 3 3p 3 3 | 3p 3 3 3p 3 3", "6", "6"),
+  ("<4p 3|3 4p>", "4p 3 4p 3 | 3 4p 3 4p", "7", "4"),
+  ("5 3 1 3 | 3 3 3 3", "5 3 1 3 5 3 1 3 | 3 3 3 3 3 3 3 3", "6", "6"),
+  ("51|33", "5 1 5 1 5 1 | 3 3 3 3 3 3", "6", "6"),
+]
+
+test "a short siteswap, typed or linked, gives its whole loop everywhere, and after a reload" {
+  (text, whole, clubs, ceiling) = shorthands[each(0..shorthands.size)]
+  tab = open_tab("/?pattern=3p-3-3-3_3p-3-3-3")
+  if each(true, false) {
+    tab.type("Or write a siteswap", text)
+    tab.click("Juggle it")
+  } else {
+    tab.visit("/?pattern={text.replace(" ", "%20")}")
+  }
+
+  for _ in 0..2 {
+    expect charted(tab) == whole and tab.value("Or write a siteswap") == whole
+    facts = tab.texts(css(".facts dd"))
+    expect facts[0] == clubs and facts[2] == ceiling
+    tab.click("Copy link")
+    expect (tab.copied() else "").ends_with(
+      "/?pattern={whole.replace(" | ", "_").replace(" ", "-")}"
+    )
+    tab.reload()
+  }
+}

@@ -1,9 +1,10 @@
-// The sentences that describe throws and swaps.
+// The sentences that describe throws, swaps and refused siteswaps.
 import ./attempt { Attempt, News }
 import ./circuits { share_circuit }
 import ./hands { Slot, beat_of, hand_of, juggler_of }
 import ./notation
 import ./pattern { Pattern, Refusal }
+import ./siteswap { Fault, max_clubs, max_height }
 
 pub fn slot_label(slot: Slot) -> Text { "{juggler_of(slot).title}, beat {beat_of(slot) + 1}" }
 
@@ -57,5 +58,28 @@ fn describe_refusal(pattern: Pattern, refusal: Refusal) -> Text {
     :too_early(slot) => "No swap: {throw_name(slot)} wouldn’t land after it leaves."
     :too_high(slot, height) =>
       "No swap: {throw_name(slot)} would be {height} high, and the ceiling is {pattern.ceiling}."
+  }
+}
+
+pub fn describe_fault(fault: Fault) -> Text {
+  match fault {
+    :malformed => "Write Ada’s throws, a | and then Bo’s, as in <3p 3 3|3p 3 3>."
+    :uneven(adas, bos) =>
+      "The rows differ in length: Ada has {adas.with_noun("throw", "throws")} and Bo has {bos}."
+    :bad_length(length) => "Each row has {length} throws, but its length must be 1, 2, 3, 4, 6 or 8."
+    :bad_height(slot, height) =>
+      "{throw_name(slot)} is {height} high, but a height must be from 1 to {max_height}."
+    :collision(earlier, later, hand) => "{pair_name(earlier, later)} meet in {hand.title()}."
+    :too_many_clubs(count) => "It takes {count} clubs, and {max_clubs} is the most."
+  }
+}
+
+fn pair_name(a: Slot, b: Slot) -> Text {
+  if juggler_of(a) == juggler_of(b) {
+    "{juggler_of(a).title}’s throws on beats {beat_of(a) + 1} and {beat_of(b) + 1}"
+  } else if beat_of(a) == beat_of(b) {
+    "Ada’s and Bo’s throws on beat {beat_of(a) + 1}"
+  } else {
+    "{throw_name(a)} and {throw_name(b)}"
   }
 }
