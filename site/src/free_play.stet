@@ -89,7 +89,15 @@ view SiteswapForm(pattern: Pattern, on.load: Pattern) {
   var text = notation.of_pattern(pattern)
   live written = siteswap_link.read(@text)
 
-  <form on.submit={if @written is :accepted(found) and found != pattern { on.load(found) }}>
+  // The pattern that's already on the chart is only written out in full, which leaves Undo alone.
+  fn juggle() {
+    :accepted(found) = @written else return
+    if found != pattern { return on.load(found) }
+    @text = notation.of_pattern(pattern)
+    Window.focus("siteswap")
+  }
+
+  <form on.submit={juggle()}>
     <label>
       "Or write a siteswap"
       <input
@@ -104,7 +112,7 @@ view SiteswapForm(pattern: Pattern, on.load: Pattern) {
     if @written is :refused(fault) {
       <small id="fault" class="muted">{wording.describe_fault(fault)}</small>
     }
-    if @written != :accepted(pattern) {
+    if @text != notation.of_pattern(pattern) {
       <button disabled={@written is :refused(_)}>"Juggle it"</button>
     }
   </form>

@@ -110,3 +110,15 @@ test "a short siteswap, typed or linked, gives its whole loop everywhere, and af
     tab.reload()
   }
 }
+
+test "a short way to write the pattern on the chart is spelled out, and costs no Undo" {
+  tab = open_tab("/?pattern=3-3-3-3_3-3-3-3")
+  swap(tab, "Ada, beat 1", "Bo, beat 1")
+  swap(tab, "Ada, beat 3", "Bo, beat 3")
+  tab.type("Or write a siteswap", "<3p 3|3p 3>")
+  if each(true, false) { tab.click("Juggle it") } else { tab.press("enter") }
+  expect tab.value("Or write a siteswap") == "3p 3 3p 3 | 3p 3 3p 3"
+  expect tab.is_focused("Or write a siteswap") and not tab.is_visible("Juggle it")
+  tab.click("Undo")
+  expect charted(tab) == "3p 3 3 3 | 3p 3 3 3"
+}
