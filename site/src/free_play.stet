@@ -100,14 +100,17 @@ view SiteswapForm(pattern: Pattern, on.load: Pattern) {
   <form on.submit={juggle()}>
     <label>
       "Or write a siteswap"
-      <input
+      <textarea
         id="siteswap"
+        rows="2"
+        enterkeyhint="go"
         spellcheck="false"
         autocapitalize="off"
         aria-invalid={@written is :refused(_)}
         aria-describedby={if @written is :refused(_) { "fault" }}
         value={edit @text}
-      />
+        on.keydown.enter.prevent={juggle()}
+      ></textarea>
     </label>
     if @written is :refused(fault) {
       <small id="fault" class="muted">{wording.describe_fault(fault)}</small>

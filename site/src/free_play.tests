@@ -44,7 +44,7 @@ test "a link to a pattern that collides says so" {
   expect tab.texts(css("h1")) == ["Sticky fingers"]
 }
 
-const form = "Write Ada’s throws, a | and then Bo’s, as in <3p 3 3|3p 3 3>."
+const form = "That isn’t in the form <3p 3 3|3p 3 3>, with Ada’s throws, a | and then Bo’s."
 
 const refusals: List<(Text, Text)> = [
   ("<3p 3|3p 3", form),
@@ -121,4 +121,20 @@ test "a short way to write the pattern on the chart is spelled out, and costs no
   expect tab.is_focused("Or write a siteswap") and not tab.is_visible("Juggle it")
   tab.click("Undo")
   expect charted(tab) == "3p 3 3 3 | 3p 3 3 3"
+}
+
+test "the longest loops are whole in the field, which is no taller for them" {
+  set_time_limit(120s)
+  tab = open_tab("/?pattern=3_3")
+  tab.resize(each(340, 390, 1000, 1280), 800)
+  field = css("#siteswap")
+  height = tab.bounding_box(field).height
+  for link in ["3p3p333p3p33_3p3p333p3p33", "4p4p4p4p4p4p4p4p_4p4p4p4p4p4p4p4p"] {
+    tab.visit("/?pattern={link}")
+    expect not tab.overflows_horizontally(field) and tab.bounding_box(field).height == height
+  }
+
+  // The field grows for what doesn't fit, so those did.
+  tab.paste(field, "4p".repeat(80))
+  expect tab.bounding_box(field).height > height and not tab.overflows_horizontally(css(".brief"))
 }

@@ -63,7 +63,7 @@ fn describe_refusal(pattern: Pattern, refusal: Refusal) -> Text {
 
 pub fn describe_fault(fault: Fault) -> Text {
   match fault {
-    :malformed => "Write Ada’s throws, a | and then Bo’s, as in <3p 3 3|3p 3 3>."
+    :malformed => "That isn’t in the form <3p 3 3|3p 3 3>, with Ada’s throws, a | and then Bo’s."
     :uneven(adas, bos) =>
       "The rows differ in length: Ada has {adas.with_noun("throw", "throws")} and Bo has {bos}."
     :bad_length(length) => "Each row has {length} throws, but its length must be 1, 2, 3, 4, 6 or 8."
