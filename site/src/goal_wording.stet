@@ -22,10 +22,12 @@ pub fn demand(goal: Goal) -> Text {
 
 pub fn standing(goal: Goal, pattern: Pattern) -> Text {
   match goal {
-    :reaches(prize, hand) => catches_there(prize.circuit(pattern), catcher => catcher == hand)
+    :reaches(prize, hand) =>
+      "{catches_there(prize.circuit(pattern), catcher => catcher == hand)} (needs at least 1)"
     :tours(prize) =>
       "Hands visited: {Hand.all.count(hand => visits(prize.circuit(pattern), hand))} of 4"
-    :avoids(prize, side) => catches_there(prize.circuit(pattern), catcher => catcher.side == side)
+    :avoids(prize, side) =>
+      "{catches_there(prize.circuit(pattern), catcher => catcher.side == side)} (must be 0)"
     :stays_home(prize) | :stolen(prize, _) =>
       "Catches: Ada {prize.catches_by(:ada, pattern)}, Bo {prize.catches_by(:bo, pattern)}"
     :always_passed(prize) => {
@@ -43,5 +45,5 @@ pub fn standing(goal: Goal, pattern: Pattern) -> Text {
 }
 
 fn catches_there(circuit: [Slot], is_there: fn(Hand) -> Bool) -> Text {
-  "Catches there: {circuit.count(slot => is_there(hand_of(slot)))} of {circuit.size}"
+  "Catches there: {circuit.count(slot => is_there(hand_of(slot)))}"
 }

@@ -3,10 +3,10 @@ import ./notation { known }
 // Gold goes Ada right, Bo left, Bo right, Bo left, Bo right and Ada left twice. One club stays put.
 const sample = known("3p 3 4 2 | 3p 3 3 3", 4)
 
-expect standing(:reaches(:gold, :ada_right), sample) == "Catches there: 1 of 7"
+expect standing(:reaches(:gold, :ada_right), sample) == "Catches there: 1 (needs at least 1)"
 expect standing(:tours(:gold), sample) == "Hands visited: 4 of 4"
 expect standing(:tours(:gold), known("3p 3p 3 3 | 3p 3p 3 3", 4)) == "Hands visited: 3 of 4"
-expect standing(:avoids(:gold, :left), sample) == "Catches there: 4 of 7"
+expect standing(:avoids(:gold, :left), sample) == "Catches there: 4 (must be 0)"
 expect standing(:stolen(:gold, 3), sample) == "Catches: Ada 3, Bo 4"
 expect standing(:always_passed(:gold), sample) == "Passes: 2 of 7"
 expect standing(:prizes_apart, sample) == "They share a circuit"
@@ -18,9 +18,9 @@ expect standing(:pass_count(6), sample) == "Passes: 2"
 const apart = known("4 4p 4 4 | 1p 2 2 3", 4)
 
 test "each goal is told how its own prize stands" {
-  expect standing(:reaches(:ruby, :bo_left), apart) == "Catches there: 2 of 5"
+  expect standing(:reaches(:ruby, :bo_left), apart) == "Catches there: 2 (needs at least 1)"
   expect standing(:tours(:ruby), apart) == "Hands visited: 3 of 4"
-  expect standing(:avoids(:ruby, :right), apart) == "Catches there: 2 of 5"
+  expect standing(:avoids(:ruby, :right), apart) == "Catches there: 2 (must be 0)"
   expect standing(:stays_home(:ruby), apart) == "Catches: Ada 1, Bo 4"
   expect standing(:stays_home(:gold), apart) == "Catches: Ada 1, Bo 0"
   expect standing(:stolen(:ruby, 3), apart) == "Catches: Ada 1, Bo 4"
