@@ -5,7 +5,7 @@ small, dt { color: var(--muted-foreground); font-size: 0.8rem; }
 
 ol { display: flex; flex-wrap: wrap; gap: 0.3rem 0; margin: 0.4rem 0 0; padding: 0; list-style: none; }
 
-li {
+.chip {
   margin: 0 -0.15rem 0 0;
   padding: 0.15rem 0.65rem 0.15rem 0.75rem;
   background: color-mix(in srgb, var(--dye) 20%, var(--panel));
@@ -14,8 +14,13 @@ li {
   font-weight: 600;
 }
 
-li.away { background: var(--dye); color: var(--background); }
-li.now { background: #fff; color: var(--background); }
+.chip.away { background: var(--dye); color: var(--background); }
+.chip.now { background: #fff; color: var(--background); }
+
+.shades { display: flex; flex-wrap: wrap; gap: 0.15rem 0.7rem; color: var(--muted-foreground); font-size: 0.78rem; }
+.shades p { display: flex; align-items: center; margin: 0; }
+.shades .chip { width: 1.1rem; height: 0.8rem; padding: 0; }
+.shades .chip:last-of-type { margin-right: 0.3rem; }
 
 .legend { display: grid; gap: 0.3rem; margin-top: auto; color: var(--muted-foreground); font-size: 0.85rem; }
 .legend p { display: flex; align-items: center; gap: 0.6rem; margin: 0; }

@@ -9,6 +9,7 @@ import ./playback
 pub view Journeys(pattern: Pattern) {
   <section class="journeys panel">
     for prize in Prize.all { <Journey prize={prize} pattern={pattern}/> }
+    <Shades/>
     <Legend/>
     <dl class="facts">
       <div><dt>"Clubs"</dt><dd>{pattern.club_count()}</dd></div>
@@ -32,11 +33,26 @@ view Journey(prize: Prize, pattern: Pattern) {
     <ol>
       for slot in @circuit {
         hand = hand_of(slot)
-        <li class.away={hand.juggler != prize.owner} class.now={slot == @last_thrown_from}>
+        <li class="chip" class.away={hand.juggler != prize.owner} class.now={slot == @last_thrown_from}>
           "{hand.juggler.title} {hand.side.initial}"
         </li>
       }
     </ol>
+  </div>
+}
+
+// The key to the journeys' chips.
+view Shades() {
+  <div class="shades">
+    <p>
+      for prize in Prize.all { <i class="chip dye-{prize.name}"></i> }
+      "with its owner"
+    </p>
+    <p>
+      for prize in Prize.all { <i class="chip away dye-{prize.name}"></i> }
+      "with the other juggler"
+    </p>
+    <p><i class="chip now"></i>"where it was last thrown from"</p>
   </div>
 }
 

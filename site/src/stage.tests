@@ -39,3 +39,16 @@ test "the clubs keep to the tempo, and stop when paused" {
   wait(3s)
   expect hand_with_gold(tab) == "Ada R"
 }
+
+test "the key has each shade of the journeys' chips, and says what it means" {
+  tab = open_tab("/?act=give-it-back")
+  tab.click("Pause")
+  (shade, words, hands) = each(
+    (".now", "where it was last thrown from", "Ada R"),
+    (".away:not(.now)", "with the other juggler", "Bo"),
+    (":not(.away, .now)", "with its owner", "Ada"),
+  )
+  expect tab.texts(css(".shades p:has(.chip{shade})")) == [words]
+  chips = tab.texts(css(".journey.dye-gold .chip{shade}"))
+  expect not chips.is_empty() and chips.all(chip => chip.starts_with(hands))
+}
