@@ -224,3 +224,17 @@ test "the preview and then the chart draw each throw to the other's landing" {
   tab.click("Bo, beat 2")
   expect lines.all(line => tab.count(css(".dye-gold .ink[d*='{line}']")) == 1)
 }
+
+test "the names are in view, and lie over no disc or ring" {
+  set_time_limit(120s)
+  tab = open_tab("/?pattern={each("3_3", "333_333", "3p3p333p3p33_3p3p333p3p33")}")
+  tab.click("Pause")
+  tab.click("Ada, beat 2")
+  for width in [340, 390, 699, 700, 1280] {
+    tab.resize(width, 800)
+    (chart, discs) = (tab.bounding_box(css(".chart")), tab.bounding_boxes(css(".disc, .ring")))
+    for name in tab.bounding_boxes(css(".name")) {
+      expect name.x >= chart.x and not discs.any(disc => disc.overlaps(name))
+    }
+  }
+}

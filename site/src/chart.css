@@ -8,7 +8,7 @@ text { fill: var(--muted-foreground); font-size: 14px; text-anchor: middle; domi
 
 .margins { pointer-events: none; }
 .margins stop { stop-color: var(--panel); }
-.margins .name { fill: var(--foreground); font: 700 18px var(--font-heading); }
+.margins .name { fill: var(--foreground); stroke: var(--panel); stroke-width: 7; stroke-linejoin: round; paint-order: stroke; font: 700 18px var(--font-heading); }
 
 .line path { fill: none; stroke-linecap: round; transition: d 0.45s, stroke 0.45s, opacity 0.2s; }
 .line .casing { stroke: var(--panel); stroke-width: 9; }

@@ -193,9 +193,8 @@ view Margins(layout: Layout) {
       />
     }
     for juggler in Juggler.all {
-      <text class="name" x={max(layout.margin / 5.0, 19.0)} y={layout.row(juggler)}>
-        {juggler.title}
-      </text>
+      spot = layout.name_spot(juggler)
+      <text class="name" x={spot.x} y={spot.y}>{juggler.title}</text>
     }
     <text class="wide-only" x={layout.margin / 2.0} y={heading_height - 10.0}>"last lap"</text>
     <text class="wide-only" x={layout.width - layout.margin / 2.0} y={heading_height - 10.0}>

@@ -10,12 +10,13 @@ pub data Layout { width: F64, margin: F64, beats: Int, ceiling: Int }
 pub const heading_height = 30.0
 const row_gap = 116.0
 const padding = 12.0
+const narrow_margin = 36.0
 
 // A phone gives up most of the margins, to keep the throws large enough to tap. A short loop
 // gets wider ones, or its arcs would be too flat to tell apart.
 pub fn Layout.fitting(pattern: Pattern, window_width: Int) -> Layout {
   wide_margin = if pattern.beats == 4 { 230.0 } else { 160.0 }
-  (width, margin) = if window_width < 700 { (500.0, 36.0) } else { (1000.0, wide_margin) }
+  (width, margin) = if window_width < 700 { (500.0, narrow_margin) } else { (1000.0, wide_margin) }
   Layout { width, margin, beats: pattern.beats, ceiling: pattern.ceiling }
 }
 
@@ -35,6 +36,12 @@ pub fn Layout.row(self, juggler: Juggler) -> F64 {
 
 pub fn Layout.spot(self, slot: Slot, lap: Int = 0) -> Point {
   Point { x: @x_at(F64(hands.beat_of(slot) + lap * @beats)), y: @row(juggler_of(slot)) }
+}
+
+// A narrow margin has a disc in its row, so there the name goes above Ada's and below Bo's.
+pub fn Layout.name_spot(self, juggler: Juggler) -> Point {
+  if @margin > narrow_margin { return Point { x: @margin / 5.0, y: @row(juggler) } }
+  Point { x: 19.0, y: @row(juggler) + if juggler == :ada { -42.0 } else { 42.0 } }
 }
 
 // The playhead leaves by the lap's right edge, and comes back in at its left.
