@@ -57,8 +57,10 @@ view Show(act: Text = "", pattern: Text = "") at "/" in Frame {
   } else {
     match siteswap_link.read(pattern) {
       :accepted(linked) => <FreePlay linked={linked}/>
-      :refused(fault) =>
-        <Dropped message="That pattern can’t be juggled here." reason={wording.describe_fault(fault)}/>
+      :refused(fault) => <Dropped
+        message="That pattern can’t be juggled here."
+        reason={wording.describe_fault(fault)}
+      />
     }
   }
 }

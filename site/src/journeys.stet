@@ -33,7 +33,11 @@ view Journey(prize: Prize, pattern: Pattern) {
     <ol>
       for slot in @circuit {
         hand = hand_of(slot)
-        <li class="chip" class.away={hand.juggler != prize.owner} class.now={slot == @last_thrown_from}>
+        <li
+          class="chip"
+          class.away={hand.juggler != prize.owner}
+          class.now={slot == @last_thrown_from}
+        >
           "{hand.juggler.title} {hand.side.initial}"
         </li>
       }

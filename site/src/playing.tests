@@ -24,9 +24,7 @@ pub fn marked(tab: BrowserTab, pattern: Plain, class: Str) -> List<Int> {
 // The slots whose throws show a part, such as "ring", once the style sheets have had their say.
 pub fn drawn_with(tab: BrowserTab, pattern: Plain, part: Str) -> List<Int> {
   slots = List.filled_by(pattern.tosses.size, slot => slot)
-  slots.filter(
-    slot => tab.is_visible(css("[aria-label='{pattern.tosses[slot].label()}'] .{part}"))
-  )
+  slots.filter(slot => tab.is_visible(css("[aria-label='{pattern.tosses[slot].label()}'] .{part}")))
 }
 
 // Makes a move both on the page and in a plain game. Buttons are found by role, since a tooltip has

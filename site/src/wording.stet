@@ -66,7 +66,8 @@ pub fn describe_fault(fault: Fault) -> Text {
     :malformed => "That isn’t in the form <3p 3 3|3p 3 3>, with Ada’s throws, a | and then Bo’s."
     :uneven(adas, bos) =>
       "The rows differ in length: Ada has {adas.with_noun("throw", "throws")} and Bo has {bos}."
-    :bad_length(length) => "Each row has {length} throws, but its length must be 1, 2, 3, 4, 6 or 8."
+    :bad_length(length) =>
+      "Each row has {length} throws, but its length must be 1, 2, 3, 4, 6 or 8."
     :bad_height(slot, height) =>
       "{throw_name(slot)} is {height} high, but a height must be from 1 to {max_height}."
     :collision(earlier, later, hand) => "{pair_name(earlier, later)} meet in {hand.title()}."
