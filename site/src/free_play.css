@@ -4,6 +4,7 @@ textarea {
   box-sizing: content-box;
   width: auto;
   min-height: 2lh;
+  max-height: 6lh;
   line-height: 1.25rem;
   text-wrap: balance;
   resize: none;
