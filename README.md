@@ -18,6 +18,9 @@ It's written in Stet, whose pages are experimental, and it has only been tried i
 - Gold is the club that Ada throws on the show's first beat, and ruby is Bo's. A swap changes every lap, as if the show had always gone that way, so clubs on the stage glide to their new places.
 - The browser keeps each act's best score, and the swaps that are on its chart. So an act opens as you left it, won or not, and Undo takes those swaps back. If two tabs play one act, the last to move is the one that's kept.
 - Free play keeps its pattern in the address, and Back returns to the one that a classic or a siteswap replaced. Its Undo and Start over go back only as far as the pattern that was last opened.
+- With a throw held, a ring means that the swap is legal. So a hint's green ring leaves a throw while it's refused, and the focus is marked by blue corners.
+- The applause has a row of its own at the top of the stage. The scene shrinks to make room, and the chart stays put.
+- `/index.html` moves to `/` at once, and keeps its query.
 
 ## Siteswaps
 
@@ -28,6 +31,7 @@ Free play's field and the `pattern` in a link both take a siteswap such as `<3p 
 - Spaces between throws are optional. A dash goes only between two throws, and touches both.
 - Each juggler may have 1, 2, 3, 4, 6 or 8 throws, the same number for both. They're repeated to fill the shortest loop of 4, 6 or 8 beats that holds a whole number of repeats, and has at least as many beats as the highest throw.
 - The chart, the field and the links that the page makes give the whole loop. Its ceiling is 4 if it has 4 beats, and otherwise 6.
+- Writing the pattern that's already on the chart only spells it out, so its swaps can still be undone.
 
 A refusal changes nothing on the chart, and gives just the first of these reasons that applies:
 
@@ -53,10 +57,11 @@ These are proved for every pattern:
 - A swap splits the two throws' circuit if they share one, and otherwise joins their circuits. Every other circuit stays as it was.
 - All ten kinds of goal get the verdict that watching for ever would give, and a set of goals is met just when each one is. Shares of the catches are counted each time that the prize is back where it began.
 - Any throw can be picked up, and a refused swap keeps hold of it. With a throw held, the swaps on offer are exactly the legal ones. Picking one makes that swap, adds one to the count, and records rightly whether it split or joined. Any other pick, a hint, or letting go changes neither the pattern nor the count.
+- Two rows of throws give exactly the pattern that they spell, repeated to fill the shortest loop, with the ceiling above and at most 8 clubs. Or else they're refused for the first of reasons 2 to 6 that applies, with true counts, throws and hand. That's measured against the definitions at the end of site/src/siteswap.stet. Turning text into those rows is only tested.
 
 The proofs stop at those values. No claim says what the page draws or says, or that a button calls the right function. These are only tested:
 
-- **The rings** on the chart, for every throw of each act's opening pattern and of three uneven ones. The tests read the class that draws a ring, and not its pixels.
+- **The rings** on the chart, for every throw of each act's opening pattern and of three uneven ones. In two acts they're also read with the focus and the pointer on each throw, with and without a hint. The tests read whether the style sheets leave a ring visible, and not its color.
 - **Undo, Redo and Start over,** against a plain model of the game (site/src/plain.tests), on drawn runs of moves and on every run of five from a set of six.
 - **The count, stars and saved best,** which are read off one act's page after each move of eight long runs, and after a reload.
 - **Keeping your swaps,** in an act and in free play, on drawn runs of moves that are broken by a reload, a new tab, or a link and Back.
@@ -64,7 +69,9 @@ The proofs stop at those values. No claim says what the page draws or says, or t
 - **The words** of every kind of demand, and the figures beneath them, on examples. Previews, news and reasons for refusals are compared with the plain model on drawn patterns.
 - **Pars and hints.** Each par can be reached, and trying every shorter run of swaps finds none that wins. From drawn patterns, the hints' search is compared with that one, up to two swaps deep.
 - **Each club's place** at each beat, against a throw-by-throw simulation, and its color, its motion and the laps of its journey.
-- **Reading siteswaps and links.** Whatever is read is proved to keep the rules above. That it's what was written is tested on drawn patterns, each with one throw changed to every height from -12 to 12.
+- **Reading siteswaps and links.** The form is compared with a plain statement of it, with any two marks put anywhere in three siteswaps. The whole reading is compared with a plain model, on every siteswap of one or two throws each up to a height of 7, on drawn longer ones, and on drawn patterns with one throw changed to every height from -12 to 12. The words of each refusal, and that it leaves the chart alone, are tested on examples.
+- **What covers what,** in Chromium at several widths: the applause and the scene, the names and the discs, and the longest loop in its field.
+- **`/index.html`,** against `/`, with seven queries.
 
 A few things are checked as the page runs, and would panic if they failed: that a picked throw is on the chart, that there's a color for each circuit, and that each throw has a club and each club a throw.
 
@@ -76,7 +83,7 @@ It's all in site/src. The proofs/ folder at the top has proofs that `stet prove`
 |-|-|
 | Rules | hands, pattern, circuits, goals, clubs |
 | What they're proved against, and the lemmas | endless, proofs/ |
-| Puzzles | acts, classics, solver, attempt, notation, siteswap_link |
+| Puzzles | acts, classics, solver, attempt, siteswap, notation, siteswap_link |
 | Geometry and words | point, chart_layout, motion, wording, goal_wording |
 | Shared state | playback, progress, keys |
 | Screens | app, act_screen, free_play, theater, playbill, help |
