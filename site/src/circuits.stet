@@ -134,6 +134,8 @@ pub proof fn swap_splits_or_joins(before: Pattern, a: Slot, b: Slot, after: Patt
   }
 
   trade_leaves_others(before, after, a, b, other)
+
+  // Read the other way round, the swap leaves the same circuits alone.
   trade_leaves_others(after, before, a, b, other)
 }
 
