@@ -20,6 +20,7 @@ It's written in Stet, whose pages are experimental, and it has only been tried i
 - Free play keeps its pattern in the address, and Back returns to the one that a classic or a siteswap replaced. Its Undo and Start over go back only as far as the pattern that was last opened.
 - With a throw held, a ring means that the swap is legal. So a hint's green ring leaves a throw while it's refused, and the focus is marked by blue corners.
 - The applause has a row of its own at the top of the stage. The scene shrinks to make room, and the chart stays put.
+- A 3 peaks above the jugglers' heads, and each higher throw peaks higher still, in view.
 - `/index.html` moves to `/` at once, and keeps its query.
 
 ## Siteswaps
@@ -41,6 +42,46 @@ A refusal changes nothing on the chart, and gives just the first of these reason
 4. A height is 0 or over 6. The first such throw is named.
 5. Throws collide. Two that do are named by their beats in the whole loop, with the hand where they meet.
 6. It takes over 8 clubs. The number is given.
+
+## Puzzles
+
+**Setting.** In free play, "Set a puzzle" starts from the pattern on the chart. You choose one to three goals, a ceiling from the highest throw up to free play's, and a title if you like. Par is the fewest swaps that meet all the goals at once under that ceiling, and it's worked out again whenever a goal or the ceiling changes. A puzzle is refused for the first of these that applies:
+
+1. The same goal is there twice.
+2. The pattern already meets all the goals.
+3. There's no way in 4 swaps or fewer.
+
+The chart is locked while you set, so Cancel leaves it and Undo as they were. A title has up to 40 characters, counted as a reader sees them, so a letter with its accents or a family emoji is one. Spaces at its ends are dropped.
+
+**Playing.** A puzzle plays as an act does, and Copy link gives it from its start. Its par is worked out whenever its link is opened, and the chart is locked until then. Searches run beside the show, hints included, and any move on the chart calls off a hint that's still being looked for.
+
+- Two puzzles are the same if they have the same whole loop, ceiling and goals, in any order. They share one best and one set of kept swaps, under the title last opened, even if that's no title.
+- "Your puzzles", in Acts, lists those that you've made a swap in, the latest first. Undo, Redo and Start over don't count as swaps. Each shows its goals, pattern and ceiling too, which tells untitled ones apart.
+- Removing one asks first, and then forgets its best and its swaps. If it's open in any tab, it goes back to its start.
+- Puzzles are scored apart from the acts, even one that copies an act, and add nothing to the 48 stars.
+
+**Dealing.** Acts deals an Easy, Medium or Hard puzzle, with a par of exactly 2, 3 or 4. It starts from a classic under any ceiling that a setter could choose, and has no title. It has two or three goals, at least one of which names gold or ruby, and it's never the same as an act or a listed puzzle. A puzzle's applause deals another at the same par, or Easy after a par of 1. Closing Acts, or leaving the applause, calls off a deal.
+
+### A puzzle's link
+
+    /?puzzle=3p-3-3-3p-3-3_3p-3-3-3p-3-3&goals=gold-tours_ruby-home&title=Zo%C3%AB&ceiling=6
+
+`puzzle` is a siteswap, as above. `title` is percent-encoded, and may be left out. `ceiling` is written last, so that a link which has been cut short is refused. `goals` has one to three of these, joined by `_`, and `ruby` can stand in for `gold`:
+
+| Goal | What it asks |
+|-|-|
+| `gold-reaches-bo-left` | Gold gets into that hand, with `ada` or `bo`, and `left` or `right` |
+| `gold-tours` | Gold goes through all four hands |
+| `gold-avoids-left` | Gold stays out of both hands on that side, `left` or `right` |
+| `gold-home` | Gold stays with its owner |
+| `gold-passed` | Every throw of gold is a pass |
+| `gold-stolen-2` | The other juggler catches gold at least 2 to 5 times as often |
+| `apart` | Gold and ruby are on separate circuits |
+| `all-tour` | Every club goes through all four hands |
+| `circuits-3` | There are exactly 1 to 8 circuits |
+| `passes-4` | There are exactly 0 to 16 passes in each lap |
+
+A refused link saves nothing, and gives the first reason that applies: a part that's there twice, its siteswap, a goal that doesn't exist, a ceiling that isn't a number, the number of goals, the ceiling's range, the title's length, and then the three above.
 
 ## The rules, and what's proved
 
