@@ -23,13 +23,14 @@ pub fn outward(hand: Hand) -> F64 {
 }
 
 // Under real gravity a 6 would fly five times as high as a 3, so the high throws are flattened.
+// A 3 is just high enough for the whole club to clear Ada's ears.
 table rise(height: Int) -> F64 {
   1    => 6.0
   2    => 48.0
-  3    => 112.0
-  4    => 152.0
-  5    => 184.0
-  else => 208.0
+  3    => 148.0
+  4    => 182.0
+  5    => 212.0
+  else => 238.0
 }
 
 // The y that a spinning club stays below, when it's thrown this high.

@@ -1,4 +1,4 @@
-.stage { position: relative; display: flex; flex: 1; flex-direction: column-reverse; min-height: min(15rem, 58vw); overflow: hidden; }
+.stage { position: relative; display: flex; flex: 1; flex-direction: column-reverse; min-height: min(15rem, 62vw); overflow: hidden; }
 
 /* The scene shrinks to make room for what's above it, so the chart stays put. Only the tent spills
    out of it. */
@@ -29,5 +29,5 @@
 .controls input { width: min(5rem, 12vw); }
 
 @media (width < 1000px) {
-  .stage { min-height: min(22rem, 58vw); }
+  .stage { min-height: min(23.5rem, 62vw); }
 }

@@ -42,7 +42,7 @@ pub view Stage(pattern: Pattern, children: view()) {
   <section class="stage panel">
     <svg
       class="scene"
-      viewBox="-310 0 620 382"
+      viewBox="-310 -30 620 412"
       preserveAspectRatio="xMidYMax meet"
       role="img"
       aria-label="Ada and Bo juggling {pattern.club_count()} clubs"

@@ -1,4 +1,4 @@
-import test_tabs { BrowserTab, css, open_tab, wait }
+import test_tabs { BrowserTab, css, open_blank_tab, open_tab, wait }
 import ./playing { swap }
 
 with test_tabs
@@ -51,4 +51,22 @@ test "the key has each shade of the journeys' chips, and says what it means" {
   expect tab.texts(css(".shades p:has(.chip{shade})")) == [words]
   chips = tab.texts(css(".journey.dye-gold .chip{shade}"))
   expect not chips.is_empty() and chips.all(chip => chip.starts_with(hands))
+}
+
+test "on the stage, gold peaks above the heads and in view, however high it's thrown" {
+  set_time_limit(120s)
+  (siteswap, height) = each(("3_3", 3), ("6622_3333", 6))
+  tab = open_blank_tab()
+  tab.set_reduced_motion(true)
+  tab.resize(each(1280, 390), 800)
+  tab.visit("/?pattern={siteswap}")
+
+  // At a beat a second, a club is in the air for 0.6 s less than its height.
+  tab.set_frame_rate(10)
+  tab.type("Tempo", "60")
+  tab.click("Play")
+  wait(500ms * height - 200ms)
+  gold = tab.bounding_box(css(".gold .club"))
+  expect tab.bounding_box(css(".scene")).y < gold.y
+  expect gold.y + gold.height < tab.bounding_box(css(".scene .ada")).y
 }
