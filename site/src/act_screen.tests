@@ -2,7 +2,7 @@ import random
 import test_tabs { css, open_tab }
 import ./notation
 import ./plain { Game, Move, Plain }
-import ./playing { commentary, drawn_with, expect_board, play, swap }
+import ./playing { ask_for_hint, commentary, finish_search, drawn_with, expect_board, play, swap }
 import ./wording { slot_label }
 
 with test_tabs
@@ -113,7 +113,7 @@ test "a best of one star gives way to two and then three" {
 
 test "a hint names and marks two throws, until a swap is made" {
   tab = open_tab("/?act=hot-potato")
-  tab.click("Hint")
+  ask_for_hint(tab)
   expect commentary(tab)
     == "Swap Ada’s throw on beat 1 with Bo’s throw on beat 1. You’re 2 swaps away."
   tab.click("Ada, beat 1")
@@ -122,10 +122,23 @@ test "a hint names and marks two throws, until a swap is made" {
   expect tab.count(css(".hinted")) == 0
 }
 
+test "the page says that it's searching for a hint, and any move calls that off" {
+  tab = open_tab("/?act=hot-potato")
+  swap(tab, "Ada, beat 1", "Bo, beat 1")
+  tab.click("Hint")
+  expect commentary(tab) == "Searching for a hint…"
+  tab.click(each("Undo", "Bo, beat 2"))
+  before = commentary(tab)
+  finish_search()
+  expect tab.count(css(".hinted")) == 0 and commentary(tab) == before
+  ask_for_hint(tab)
+  expect tab.count(css(".hinted")) == 2
+}
+
 test "a hint's ring leaves a throw while it's refused, and then comes back" {
   tab = open_tab("/?act=give-it-back")
   pattern = Plain.of(program[1].start)
-  tab.click("Hint")
+  ask_for_hint(tab)
   expect drawn_with(tab, pattern, "ring") == [0, 1]
   tab.click("Ada, beat 3")
   expect drawn_with(tab, pattern, "ring") == [2, 3, 5, 6, 7]
@@ -136,7 +149,7 @@ test "a hint's ring leaves a throw while it's refused, and then comes back" {
 test "a hint says when starting over is shorter" {
   tab = open_tab("/?act=give-it-back")
   swap(tab, "Ada, beat 3", "Bo, beat 3")
-  tab.click("Hint")
+  ask_for_hint(tab)
   expect commentary(tab) == "It’s more than 1 swap from here, so starting over is shorter."
 }
 
@@ -146,7 +159,7 @@ test "following the hints wins every star" {
   tab.click("Pause")
   for index, act in program {
     for _ in 0..act.par {
-      tab.click("Hint")
+      ask_for_hint(tab)
       labels = act.start.slots().map(slot => slot_label(slot))
       hinted = labels.filter(label => tab.count(css(".hinted [aria-label='{label}']")) == 1)
       swap(tab, hinted[0], hinted[1])

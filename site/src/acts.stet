@@ -16,8 +16,8 @@ pub data Act {
 
 pub const max_stars = 3
 
-pub fn Act.stars_for(self, swaps: Int) -> Int {
-  if swaps <= @par { 3 } else if swaps <= @par + 2 { 2 } else { 1 }
+pub fn stars_for(swaps: Int, par: Int) -> Int {
+  if swaps <= par { 3 } else if swaps <= par + 2 { 2 } else { 1 }
 }
 
 pub const program: List<Act> = [

@@ -2,8 +2,8 @@ import ./goals { are_met }
 import ./solver { solve }
 
 expect Set.of(program.map(act => act.id)).size == program.size
-expect [2, 3, 4, 5].map(swaps => program[2].stars_for(swaps)) == [3, 2, 2, 1]
-expect [4, 5, 6, 7, 99].map(swaps => program[15].stars_for(swaps)) == [3, 2, 2, 1, 1]
+expect [2, 3, 4, 5].map(swaps => stars_for(swaps, program[2].par)) == [3, 2, 2, 1]
+expect [4, 5, 6, 7, 99].map(swaps => stars_for(swaps, program[15].par)) == [3, 2, 2, 1, 1]
 
 test "each act can be solved in par, and in no fewer swaps" {
   act = program[each(0..program.size)]

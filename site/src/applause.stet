@@ -1,6 +1,6 @@
-// What the player gets for solving an act.
+// What the player gets for solving an act or a puzzle.
 import icons { Icon }
-import ./acts { Act, max_stars }
+import ./acts { max_stars, stars_for }
 
 table cheer(stars: Int) -> Str {
   3    => "Flawless!"
@@ -8,17 +8,17 @@ table cheer(stars: Int) -> Str {
   else => "Got there!"
 }
 
-pub view Applause(act: Act, swaps: Int, children: view()) {
+pub view Applause(par: Int, swaps: Int, children: view()) {
   <div class="confetti" aria-hidden="true">
     for piece in 0..40 {
       <i style.left="{piece * 37 % 100}%" style.animation-delay="{piece * 173 % 900}ms"></i>
     }
   </div>
   <div class="applause" role="alert">
-    <Stars count={act.stars_for(swaps)}/>
-    <strong>{cheer(act.stars_for(swaps))}</strong>
+    <Stars count={stars_for(swaps, par)}/>
+    <strong>{cheer(stars_for(swaps, par))}</strong>
     <small>
-      if swaps > act.par { "It can be done in {act.par}." } else { "There’s no shorter way." }
+      if swaps > par { "It can be done in {par}." } else { "There’s no shorter way." }
     </small>
     children()
   </div>

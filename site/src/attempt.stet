@@ -1,10 +1,9 @@
 // One go at a pattern: the swaps made so far, and the one that's half chosen.
 import extra/undo
 import ./circuits { share_circuit, swap_splits_or_joins }
-import ./goals { Goal }
 import ./hands { Slot }
 import ./pattern { Pattern, Refusal, can_swap }
-import ./solver { Swap, solve }
+import ./solver { Swap }
 
 // The route is the swaps that led here from the start.
 type Position { pattern: Pattern, route: List<Swap> = [] }
@@ -14,6 +13,7 @@ pub type News =
   | split
   | joined
   | refused(Refusal)
+  | searching
   | hint(swap: Swap, to_go: Int)
   | strayed(limit: Int)
 
@@ -112,12 +112,21 @@ fn Attempt.move_to(edit self, take position: Position) {
   @history.record(replace(edit @position, position))
 }
 
-// Marks the first swap of a shortest way to meet the goals, if that takes at most `limit`.
-pub fn Attempt.hint(edit self, goals: [Goal], limit: Int) {
+// Any other move changes the news, and so takes the request back.
+pub fn Attempt.ask_for_hint(edit self) {
   claim @position == old @position
 
   @let_go()
-  swaps = solve(@position.pattern, goals, limit) else {
+  @news = :searching
+}
+
+// Marks the first swap of `route`, which is a shortest way to meet the goals. It's none if they
+// take more than `limit`.
+pub fn Attempt.give_hint(edit self, route: List<Swap>?, limit: Int) {
+  claim @position == old @position
+
+  @let_go()
+  swaps = route else {
     @news = :strayed(limit)
     return
   }

@@ -1,6 +1,7 @@
 import ./notation
 import ./plain { Game, Move, Plain }
 import ./samples { Sample, slot_in }
+import ./solver { solve }
 
 fn play_both(start: Pattern, moves: [Move]) {
   var attempt = Attempt(start), game = Game(start)
@@ -53,7 +54,8 @@ test "a hint takes no step, and loses none that could be redone" {
   for slot in [2, 3] { attempt.pick(slot) }
   attempt.undo()
   attempt.pick(4)
-  attempt.hint([:tours(:gold)], 1)
+  attempt.ask_for_hint()
+  attempt.give_hint(solve(attempt.pattern(), [:tours(:gold)], 1), 1)
   expect attempt.hinted == [0, 1] and attempt.picked is none
   expect not attempt.can_undo() and attempt.can_redo()
 }

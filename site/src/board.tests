@@ -2,7 +2,7 @@ import random
 import test_tabs { BrowserTab, css, open_tab }
 import ./acts { program }
 import ./plain { Plain }
-import ./playing { charted, commentary, drawn_with, marked, swap }
+import ./playing { ask_for_hint, charted, commentary, drawn_with, marked, swap }
 import ./siteswap_link
 
 with test_tabs
@@ -100,7 +100,7 @@ test "with a throw held, the rings are the legal swaps, whatever has the focus, 
   (has_hint, act) = (each(true, false), program[each(1, 3)])
   (tab, pattern) = (open_tab("/?act={act.id}"), Plain.of(act.start))
   tab.click("Pause")
-  if has_hint { tab.click("Hint") }
+  if has_hint { ask_for_hint(tab) }
   slots = act.start.slots()
   for held, toss in pattern.tosses {
     tab.click(toss.label())

@@ -3,7 +3,7 @@ import random
 import test_tabs { BrowserTab, css, open_tab }
 import ./notation
 import ./plain { Game, Move }
-import ./playing { charted, expect_board, play, swap }
+import ./playing { ask_for_hint, charted, expect_board, play, swap }
 
 with test_tabs
 
@@ -110,7 +110,7 @@ test "two tabs keep each other's acts, and neither undoes a swap by being open" 
   idle = open_tab("/?act=hot-potato")
   swap(first, "Ada, beat 1", "Bo, beat 1")
   swap(second, "Ada, beat 2", "Bo, beat 2")
-  idle.click("Hint")
+  ask_for_hint(idle)
   for tab in [idle, first, second] { tab.reload() }
   expect charted(first) == "3p 3 3 3 3 3 | 3p 3 3 3 3 3" and charted(idle) == charted(first)
   expect charted(second) == "3p 3 3p 3p 3p 3p | 3p 3 3p 3p 3p 3p"

@@ -1,10 +1,18 @@
 // Steps and readings that the page tests share.
-import test_tabs { BrowserTab, css, role }
+import test_tabs { BrowserTab, css, role, wait }
 import ./plain { Game, Move, Plain }
 
 pub fn swap(tab: BrowserTab, first: Str, second: Str) {
   tab.click(first)
   tab.click(second)
+}
+
+// A search takes 10 ms of a test's time.
+pub fn finish_search() { wait(20ms) }
+
+pub fn ask_for_hint(tab: BrowserTab) {
+  tab.click("Hint")
+  finish_search()
 }
 
 // The numbers on the chart, as a siteswap.

@@ -1,7 +1,7 @@
 // The player's best scores and latest swaps, which the browser keeps.
 import json { Json }
 import storage
-import ./acts { Act, program }
+import ./acts { Act, program, stars_for }
 import ./solver { Swap }
 
 // The keys are acts' ids.
@@ -19,7 +19,7 @@ pub live total_stars = program.sum(act => stars(act))
 
 pub fn best(act: Act) -> Int? { @scores.value.fewest_swaps.get(act.id) }
 
-pub fn stars(act: Act) -> Int { best(act).map(swaps => act.stars_for(swaps)) else 0 }
+pub fn stars(act: Act) -> Int { best(act).map(swaps => stars_for(swaps, act.par)) else 0 }
 
 pub fn first_unsolved() -> Int? { program.find_where(act => best(act) is none) }
 

@@ -44,6 +44,7 @@ fn describe_news(pattern: Pattern, news: News) -> Text {
   match news {
     :split => "That split one circuit in two."
     :joined => "That joined two circuits into one."
+    :searching => "Searching for a hint…"
     :hint((a, b), to_go) =>
       "Swap {throw_name(a)} with {throw_name(b)}. You’re {to_go.with_noun("swap", "swaps")} away."
     :strayed(limit) =>
