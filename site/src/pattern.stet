@@ -59,6 +59,21 @@ pub fn Pattern.slots(self) -> List<Slot> { List.filled_by(@size(), slot => slot)
 
 pub fn Pattern.height(self, slot: Slot) -> Int { beat_of(@landings[slot]) - beat_of(slot) }
 
+pub fn Pattern.highest_throw(self) -> Int {
+  @slots().map(slot => @height(slot)).max() else panic("a pattern has no throws")
+}
+
+// The same throws under a ceiling that's no higher, or none if they don't fit under it.
+pub fn Pattern.lowered_to(self, ceiling: Int) -> Pattern? {
+  claim match result {
+    some(lowered) =>
+      lowered.landings == @landings and lowered.ceiling == ceiling and ceiling <= @ceiling
+    none => ceiling > @ceiling or any slot in 0..@size() { @height(slot) > ceiling }
+  }
+
+  if ceiling > @ceiling { none } else { Pattern.of(@landings, ceiling) }
+}
+
 pub fn Pattern.is_pass(self, slot: Slot) -> Bool {
   require slot < @size()
   claim never panics
