@@ -81,7 +81,7 @@ The chart is locked while you set, so Cancel leaves it and Undo as they were. A 
 | `circuits-3` | There are exactly 1 to 8 circuits |
 | `passes-4` | There are exactly 0 to 16 passes in each lap |
 
-A refused link saves nothing, and gives the first reason that applies: a part that's there twice, its siteswap, a goal that doesn't exist, a ceiling that isn't a number, the number of goals, the ceiling's range, the title's length, and then the three above.
+A refused link saves nothing, and gives the first reason that applies: a part that's there twice, its siteswap, its ceiling, a goal that doesn't exist, the number of goals, the title's length, and then the three above.
 
 ## The rules, and what's proved
 
