@@ -2,8 +2,9 @@ import random
 import test_tabs { css, open_tab }
 import ./notation
 import ./plain { Game, Move, Plain }
-import ./playing { ask_for_hint, commentary, finish_search, drawn_with, expect_board, play, swap }
-import ./wording { slot_label }
+import ./playing {
+  ask_for_hint, commentary, finish_search, drawn_with, expect_board, follow_hints, play, swap,
+}
 
 with test_tabs
 
@@ -158,13 +159,7 @@ test "following the hints wins every star" {
   tab = open_tab("/")
   tab.click("Pause")
   for index, act in program {
-    for _ in 0..act.par {
-      ask_for_hint(tab)
-      labels = act.start.slots().map(slot => slot_label(slot))
-      hinted = labels.filter(label => tab.count(css(".hinted [aria-label='{label}']")) == 1)
-      swap(tab, hinted[0], hinted[1])
-    }
-
+    expect follow_hints(tab) == act.par
     tab.click(if index + 1 < program.size { "Next act" } else { "Count your stars" })
   }
 

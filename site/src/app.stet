@@ -6,11 +6,14 @@ import widgets/toasts
 import widgets/tooltips
 import ./act_screen { ActScreen }
 import ./acts { program }
+import ./dropped { Dropped }
 import ./free_play { FreePlay }
 import ./help { Help }
 import ./keys
 import ./playbill { Playbill }
 import ./progress
+import ./puzzle_link
+import ./puzzle_screen { PuzzleScreen }
 import ./siteswap_link
 import ./wording
 
@@ -51,8 +54,11 @@ view Show(act: Text = "", pattern: Text = "") at "/" in Frame {
   // This isn't live, or solving an act would whisk it away.
   var opening_act = progress.first_unsolved() else 0
   live index = program.find_where(candidate => candidate.id == act) else @opening_act
+  live query = router.shown_url().cut('#').0.cut('?').1 else ""
 
-  if pattern.is_empty() {
+  if puzzle_link.is_meant(@query) {
+    <PuzzleScreen key={@query} query={@query}/>
+  } else if pattern.is_empty() {
     <ActScreen key={@index} index={@index} on.finale={@shows_playbill = true}/>
   } else {
     match siteswap_link.read(pattern) {
@@ -73,12 +79,4 @@ view Index() at "/index.html" in Frame {
 
 view NotFound(error: CallError) at else in Frame {
   <Dropped message={error.message}/>
-}
-
-view Dropped(message: Str, reason: Str = "") {
-  <main class="flow">
-    <h1>{message}</h1>
-    if not reason.is_empty() { <p>{reason}</p> }
-    <a href="/">"Back to the show"</a>
-  </main>
 }

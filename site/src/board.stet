@@ -6,10 +6,10 @@ import ./hands { Slot }
 import ./wording
 
 // The children go beside Undo.
-pub view Board(edit attempt: Attempt, children: view()) {
+pub view Board(edit attempt: Attempt, is_locked: Bool, children: view()) {
   var pointed: Slot? = none
 
-  <section class="board panel">
+  <section class="board panel" inert={is_locked}>
     <Chart attempt={@attempt} pointed={edit @pointed} on.pick={@attempt.pick(value)}/>
     <footer>
       <p class="commentary" role="status">{wording.commentary(@attempt, @pointed)}</p>

@@ -1,13 +1,12 @@
 // Swapping with no goals, from a classic pattern or one that the player writes.
-import browser
 import icons { Icon }
 import router
 import widgets/menus
-import widgets/toasts
 import ./attempt { Attempt }
 import ./classics { Classic }
 import ./notation
 import ./pattern { Pattern }
+import ./sharing { CopyLink }
 import ./siteswap_link
 import ./theater { Theater }
 import ./wording
@@ -78,9 +77,7 @@ pub view FreePlay(linked: Pattern) {
       />
     }
     view tools() {
-      <button class="ghost" on.click={copy_link(@attempt.pattern())}>
-        <Icon name={icons.link}/>"Copy link"
-      </button>
+      <CopyLink query="pattern={siteswap_link.encode(@attempt.pattern())}"/>
     }
   </Theater>
 }
@@ -119,16 +116,4 @@ view SiteswapForm(pattern: Pattern, on.load: Pattern) {
       <button disabled={@written is :refused(_)}>"Juggle it"</button>
     }
   </form>
-}
-
-action copy_link(pattern: Pattern) {
-  skip if running
-
-  here = window.location
-  link = "{here.origin}{here.pathname}?pattern={siteswap_link.encode(pattern)}"
-  if await Clipboard.write(link) {
-    toasts.show("Link copied.", kind: :success)
-  } else {
-    toasts.show("This browser wouldn’t copy it. The link is {link}", kind: :warning, duration: 0s)
-  }
 }

@@ -1,6 +1,7 @@
 // Steps and readings that the page tests share.
-import test_tabs { BrowserTab, css, role, wait }
+import test_tabs { BrowserTab, css, open_tab, role, wait }
 import ./plain { Game, Move, Plain }
+import ./wording { slot_label }
 
 pub fn swap(tab: BrowserTab, first: Str, second: Str) {
   tab.click(first)
@@ -54,4 +55,47 @@ pub fn expect_board(tab: BrowserTab, game: Game) {
   expect tab.is_disabled(role(:button, "Undo")) == not game.can_undo()
   expect tab.is_disabled(role(:button, "Redo")) == not game.can_redo()
   expect tab.is_disabled(role(:button, "Start over")) == (game.swaps() == 0)
+}
+
+// The puzzle of the ticket's first case, which `win_zoe` wins in par.
+pub const zoe = "/?puzzle=3p-3-3-3p-3-3_3p-3-3-3p-3-3&goals=gold-tours_ruby-home"
+  + "&title=Zo%C3%AB+%26+Bo%3A+100%25+%231%3F&ceiling=6"
+
+pub fn win_zoe(tab: BrowserTab) {
+  swap(tab, "Ada, beat 1", "Bo, beat 1")
+  swap(tab, "Ada, beat 1", "Bo, beat 2")
+  swap(tab, "Ada, beat 4", "Bo, beat 4")
+}
+
+pub fn open_puzzle(address: Str, browser: Str = "tab") -> BrowserTab {
+  tab = open_tab(address, browser: browser)
+  finish_search()
+  tab
+}
+
+pub fn visit_puzzle(tab: BrowserTab, address: Str) {
+  tab.visit(address)
+  finish_search()
+}
+
+pub fn score(tab: BrowserTab) -> Text { tab.texts(css(".score")).join("") }
+
+// The path and query of the link that Copy link gives.
+pub fn copy_link(tab: BrowserTab) -> Text {
+  tab.click("Copy link")
+  "/?{(tab.copied() else "").cut('?').1 else ""}"
+}
+
+// Follows the hints until the applause, and returns the swaps that it took.
+pub fn follow_hints(tab: BrowserTab) -> Int {
+  var swaps = 0
+  while tab.count(css(".applause")) == 0 {
+    ask_for_hint(tab)
+    labels = List.filled_by(16, slot => slot_label(slot))
+    hinted = labels.filter(label => tab.count(css(".hinted [aria-label='{label}']")) == 1)
+    swap(tab, hinted[0], hinted[1])
+    swaps += 1
+  }
+
+  swaps
 }

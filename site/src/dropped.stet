@@ -1,0 +1,8 @@
+// What's shown for an address that has no show.
+pub view Dropped(message: Str, reason: Str = "") {
+  <main class="flow">
+    <h1>{message}</h1>
+    if not reason.is_empty() { <p>{reason}</p> }
+    <a href="/">"Back to the show"</a>
+  </main>
+}

@@ -1,0 +1,59 @@
+// The puzzle that a link gives.
+import ./attempt { Attempt }
+import ./background
+import ./challenge { Challenge }
+import ./dropped { Dropped }
+import ./puzzle { Puzzle, Verdict }
+import ./puzzle_link { Link }
+import ./puzzle_wording
+import ./sharing { CopyLink }
+import ./theater { Rehearsal }
+
+const refusal = "That puzzle can’t be played."
+
+// This has to be keyed by its query.
+pub view PuzzleScreen(query: Str) {
+  match puzzle_link.read(query) {
+    :accepted(link) => <Opening link={link}/>
+    :refused(flaw) => <Dropped message={refusal} reason={puzzle_wording.describe_flaw(flaw)}/>
+  }
+}
+
+// Anyone can write a link, so its puzzle is judged as a setter's is.
+view Opening(link: Link) {
+  var verdict: Verdict? = none
+
+  task judge {
+    draft = link.draft
+    @verdict = await background.run(() => draft.judge())
+  }
+
+  match @verdict {
+    none => <Rehearsal pattern={link.draft.start}>
+      <Heading title={link.title}/>
+      <p class="row" role="status"><span class="spinner"></span>{puzzle_wording.searching}</p>
+    </Rehearsal>
+    some(:accepted(puzzle)) => <Playing puzzle={puzzle} link={link}/>
+    some(:refused(objection)) => <Dropped
+      message={refusal}
+      reason={puzzle_wording.describe_objection(objection)}
+    />
+  }
+}
+
+view Playing(puzzle: Puzzle, link: Link) {
+  var attempt = Attempt(puzzle.draft.start)
+
+  <Challenge attempt={edit @attempt} goals={puzzle.draft.goals} par={puzzle.par} best={none}>
+    view heading() { <Heading title={link.title}/> }
+    <CopyLink query={link.query()}/>
+  </Challenge>
+}
+
+view Heading(title: Str) {
+  <title>"{puzzle_wording.heading(title)} · Steal My Clubs"</title>
+  <hgroup>
+    <p class="eyebrow">"Puzzle"</p>
+    <h1 dir="auto">{puzzle_wording.heading(title)}</h1>
+  </hgroup>
+}
