@@ -2,6 +2,7 @@
 import calls { CallError }
 import icons { Icon }
 import router
+import widgets/dialog
 import widgets/toasts
 import widgets/tooltips
 import ./act_screen { ActScreen }
@@ -44,6 +45,7 @@ view Frame(children: view()) {
     children()
     if @shows_playbill { <Playbill on.close={@shows_playbill = false}/> }
     if @shows_help { <Help on.close={@shows_help = false}/> }
+    <dialog.ConfirmDialog/>
     <toasts.ToastList/>
     <tooltips.Tooltips/>
   </div>

@@ -3,7 +3,7 @@
 ol { display: grid; grid-template-columns: repeat(auto-fill, minmax(max(8.5rem, 22%), 1fr)); gap: 0.5rem; margin: 0; padding: 0; list-style: none; }
 li { display: grid; margin: 0; }
 
-a {
+.playbill :global(li a) {
   display: grid;
   align-content: space-between;
   gap: 0.15rem;
@@ -15,5 +15,5 @@ a {
   text-decoration: none;
 }
 
-a:hover { border-color: var(--gold); }
+.playbill :global(li a:hover) { border-color: var(--gold); }
 small { color: var(--muted-foreground); }

@@ -1,9 +1,10 @@
-// The list of acts to choose from.
+// The acts and puzzles to choose from.
 import icons { Icon }
 import widgets/dialog
 import ./acts { max_stars, program }
 import ./applause { Stars }
 import ./progress
+import ./your_puzzles { YourPuzzles }
 
 pub view Playbill(on.close) {
   <dialog.Dialog class="playbill" aria-label="Tonight’s acts" on.close={on.close()}>
@@ -25,5 +26,6 @@ pub view Playbill(on.close) {
         </li>
       }
     </ol>
+    <YourPuzzles on.open={on.close()}/>
   </dialog.Dialog>
 }

@@ -99,3 +99,17 @@ pub fn follow_hints(tab: BrowserTab) -> Int {
 
   swaps
 }
+
+// Each row of Your puzzles, as its title, its par and its stars.
+pub fn listed(tab: BrowserTab) -> List<Text> {
+  tab.click("Acts")
+  var rows = List<Text>()
+  for index, title in tab.texts(css(".puzzles strong")) {
+    row = ".puzzles li:nth-child({index + 1})"
+    par = tab.texts(css("{row} small"))[1].cut_text(" · ").0
+    rows.push("{title}, {par}, {tab.count(css("{row} .earned"))} stars")
+  }
+
+  tab.click("Close")
+  rows
+}

@@ -3,6 +3,8 @@ import ./attempt { Attempt }
 import ./background
 import ./challenge { Challenge }
 import ./dropped { Dropped }
+import ./goals { are_met }
+import ./progress
 import ./puzzle { Puzzle, Verdict }
 import ./puzzle_link { Link }
 import ./puzzle_wording
@@ -42,9 +44,33 @@ view Opening(link: Link) {
 }
 
 view Playing(puzzle: Puzzle, link: Link) {
-  var attempt = Attempt(puzzle.draft.start)
+  var attempt = Attempt.resumed(puzzle.draft.start, progress.entry(link)?.route else [])
+  live entry = progress.entry(link)
 
-  <Challenge attempt={edit @attempt} goals={puzzle.draft.goals} par={puzzle.par} best={none}>
+  task take_title { progress.open_puzzle(link, puzzle.par) }
+
+  task keep_route {
+    restart on @attempt.route()
+
+    progress.keep_puzzle(
+      link,
+      puzzle.par,
+      @attempt.route(),
+      is_swap: @attempt.news is :split | :joined,
+      is_won: are_met(puzzle.draft.goals, @attempt.pattern()),
+    )
+  }
+
+  // Otherwise the next swap would save the swaps that were to be forgotten.
+  task start_afresh_when_removed {
+    loop {
+      await until @entry is not none
+      await until @entry is none
+      @attempt = Attempt(puzzle.draft.start)
+    }
+  }
+
+  <Challenge attempt={edit @attempt} goals={puzzle.draft.goals} par={puzzle.par} best={@entry?.best}>
     view heading() { <Heading title={link.title}/> }
     <CopyLink query={link.query()}/>
   </Challenge>

@@ -1,0 +1,59 @@
+// What's kept of the puzzles that the player has made a swap in.
+import json { Json }
+import ./solver { Swap }
+
+// `query` is the link that was last opened, which has the title. The puzzle with the highest `turn`
+// is the one that was last swapped in.
+pub data Entry { query: Text, par: Int, turn: Int, best: Int? = none, route: List<Swap> = [] }
+Entry is Json
+
+// The keys are puzzles' ids.
+pub data Shelf { entries: Map<Text, Entry> = Map() }
+Shelf is Json
+
+spec fn differ_only_in(before: Shelf, after: Shelf, id: Str) -> Bool {
+  every other: Text { other == id or after.entries.get(other) == before.entries.get(other) }
+}
+
+// Puts a puzzle first, and lists it if it's new.
+pub fn Shelf.note_swap(edit self, id: Str, query: Str, par: Int) {
+  claim differ_only_in(old self, self, id)
+  claim @entries.get(id) is some(entry)
+    and (every other, rest in @entries { other == id or rest.turn < entry.turn })
+    and entry == match old @entries.get(id) {
+      some(before) => Entry { ..before, turn: entry.turn }
+      none => Entry { query, par, turn: entry.turn }
+    }
+
+  var turn = 0
+  for _, entry in @entries { turn = max(turn, entry.turn + 1) }
+  @entries.get_or_insert(id, Entry { query, par, turn }).turn = turn
+}
+
+// These two do nothing to a puzzle that isn't listed.
+pub fn Shelf.note_opening(edit self, id: Str, query: Str, par: Int) {
+  claim differ_only_in(old self, self, id)
+  claim @entries.get(id) == old @entries.get(id).map(before => Entry { ..before, query, par })
+
+  if edit @entries.get(id) is some(entry) { entry = Entry { ..entry, query, par } }
+}
+
+pub fn Shelf.keep_route(edit self, id: Str, route: [Swap], is_won: Bool) {
+  claim differ_only_in(old self, self, id)
+  claim @entries.has(id) == old @entries.has(id)
+  claim if old @entries.get(id) is some(before) and @entries.get(id) is some(after) {
+    after == Entry { ..before, route, best: after.best }
+      and after.best == if is_won { some(min(route.size, before.best else route.size)) } else { before.best }
+  }
+
+  if edit @entries.get(id) is some(entry) {
+    entry.route = copy route
+    if is_won { entry.best = min(route.size, entry.best else route.size) }
+  }
+}
+
+pub fn Shelf.remove(edit self, id: Str) {
+  claim differ_only_in(old self, self, id) and not @entries.has(id)
+
+  _ = @entries.swap_remove(id)
+}

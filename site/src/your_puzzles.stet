@@ -1,0 +1,62 @@
+// The list of puzzles that the player has made a swap in.
+import icons { Icon }
+import widgets/dialog
+import ./acts { stars_for }
+import ./applause { Stars }
+import ./goal_wording
+import ./notation
+import ./progress
+import ./puzzle_link
+import ./puzzle_wording
+import ./shelf { Entry }
+
+pub view YourPuzzles(on.open) {
+  live latest_first =
+    progress.puzzles.map((id, entry) => (id, entry)).sorted_by(((_, entry)) => -entry.turn)
+
+  // The heading is there to take the focus when a row goes.
+  <h3 id="your-puzzles" tabindex="-1">"Your puzzles"</h3>
+  if @latest_first.is_empty() {
+    <p class="muted">
+      "Make a swap in a puzzle, and it’s listed here. You can set one in free play."
+    </p>
+  } else {
+    <ul class="puzzles">
+      for (id, entry) in @latest_first key id {
+        <Row id={id} entry={entry} on.open={on.open()}/>
+      }
+    </ul>
+  }
+}
+
+view Row(id: Str, entry: Entry, on.open) {
+  :accepted(link) = puzzle_link.read(entry.query) else return
+  (title, start) = (puzzle_wording.heading(link.title), link.draft.start)
+
+  <li>
+    <a href={link.address()} on.click={on.open()}>
+      <strong><bdi>{title}</bdi></strong>
+      <Stars count={entry.best.map(swaps => stars_for(swaps, entry.par)) else 0}/>
+      <small>{link.draft.goals.map(goal => goal_wording.demand(goal)).join(" · ")}</small>
+      <small>"Par {entry.par} · ceiling {start.ceiling} · {notation.of_pattern(start)}"</small>
+    </a>
+    <button class="ghost icon" aria-label="Remove {title}" on.click={ask_to_remove(id, title)}>
+      <Icon name={icons.trash}/>
+    </button>
+  </li>
+}
+
+action ask_to_remove(id: Text, title: Text) {
+  skip if running
+
+  detail = "Its best score and its swaps will be forgotten."
+  if await dialog.confirm(
+    "Remove “{title}”?",
+    detail: detail,
+    accept: "Remove",
+    is_destructive: true,
+  ) {
+    progress.remove_puzzle(id)
+    Window.focus("your-puzzles")
+  }
+}
