@@ -1,5 +1,4 @@
 .board { overflow: hidden; }
-.board[inert] .tools, .board[inert] .commentary { visibility: hidden; }
 .board[inert] { opacity: 0.7; }
 
 footer {

@@ -12,7 +12,13 @@ pub view Board(edit attempt: Attempt, is_locked: Bool, children: view()) {
   <section class="board panel" inert={is_locked}>
     <Chart attempt={@attempt} pointed={edit @pointed} on.pick={@attempt.pick(value)}/>
     <footer>
-      <p class="commentary" role="status">{wording.commentary(@attempt, @pointed)}</p>
+      <p class="commentary" role="status">
+        if is_locked {
+          "The chart is locked for now."
+        } else {
+          "{wording.commentary(@attempt, @pointed)}"
+        }
+      </p>
       <div class="tools">
         children()
         <button class="ghost" disabled={not @attempt.can_undo()} on.click={@attempt.undo()}>

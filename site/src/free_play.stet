@@ -6,6 +6,7 @@ import ./attempt { Attempt }
 import ./classics { Classic }
 import ./notation
 import ./pattern { Pattern }
+import ./setter { Setter }
 import ./sharing { CopyLink }
 import ./siteswap_link
 import ./theater { Theater }
@@ -28,10 +29,12 @@ pub view FreePlay(linked: Pattern) {
 
   // Each pattern that's loaded gets a new theater, since it may have other beats and clubs.
   var loads = 0
+  var is_setting = false
 
   fn begin(pattern: Pattern) {
     @attempt = Attempt(pattern)
     @loads += 1
+    @is_setting = false
   }
 
   task follow_address {
@@ -54,32 +57,49 @@ pub view FreePlay(linked: Pattern) {
     Window.focus(control)
   }
 
+  fn start_setting() {
+    @is_setting = true
+    Window.focus("goal-1")
+  }
+
+  fn stop_setting() {
+    @is_setting = false
+    Window.focus("set-a-puzzle")
+  }
+
   <title>"Free play · Steal My Clubs"</title>
-  <Theater key={@loads} attempt={edit @attempt}>
-    view brief() {
-      <hgroup>
-        <p class="eyebrow">"After the show"</p>
-        <h1>"Free play"</h1>
-        <p>"Swap your way to a pattern of your own, and send it to a friend."</p>
-      </hgroup>
-      <menus.Menu id="classics">
-        view label() { "Start from a classic" <Icon name={icons.chevron_down}/> }
-        for classic in Classic.all {
-          <menus.MenuItem on.click={load(unrestricted(classic), "classics")}>
-            {classic.title}
-          </menus.MenuItem>
-        }
-      </menus.Menu>
-      <SiteswapForm
-        key={notation.of_pattern(@attempt.pattern())}
-        pattern={@attempt.pattern()}
-        on.load={load(value, "siteswap")}
-      />
-    }
-    view tools() {
-      <CopyLink query="pattern={siteswap_link.encode(@attempt.pattern())}"/>
-    }
-  </Theater>
+  if @is_setting {
+    <Setter pattern={@attempt.pattern()} on.cancel={stop_setting()}/>
+  } else {
+    <Theater key={@loads} attempt={edit @attempt}>
+      view brief() {
+        <hgroup>
+          <p class="eyebrow">"After the show"</p>
+          <h1>"Free play"</h1>
+          <p>"Swap your way to a pattern of your own, and send it to a friend."</p>
+        </hgroup>
+        <menus.Menu id="classics">
+          view label() { "Start from a classic" <Icon name={icons.chevron_down}/> }
+          for classic in Classic.all {
+            <menus.MenuItem on.click={load(unrestricted(classic), "classics")}>
+              {classic.title}
+            </menus.MenuItem>
+          }
+        </menus.Menu>
+        <SiteswapForm
+          key={notation.of_pattern(@attempt.pattern())}
+          pattern={@attempt.pattern()}
+          on.load={load(value, "siteswap")}
+        />
+        <button id="set-a-puzzle" on.click={start_setting()}>
+          <Icon name={icons.puzzle}/>"Set a puzzle"
+        </button>
+      }
+      view tools() {
+        <CopyLink query="pattern={siteswap_link.encode(@attempt.pattern())}"/>
+      }
+    </Theater>
+  }
 }
 
 view SiteswapForm(pattern: Pattern, on.load: Pattern) {

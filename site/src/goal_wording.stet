@@ -20,6 +20,18 @@ pub fn demand(goal: Goal) -> Text {
   }
 }
 
+// What sets a goal apart from the others of its kind for the same prize.
+pub fn detail(goal: Goal) -> Text {
+  match goal {
+    :reaches(_, hand) => hand.title()
+    :avoids(_, side) => "Both {side.name} hands"
+    :stolen(_, times) => "{times} times as often"
+    :circuit_count(count) => count.with_noun("circuit", "circuits")
+    :pass_count(count) => count.with_noun("pass", "passes")
+    :tours(_) | :stays_home(_) | :always_passed(_) | :prizes_apart | :every_club_tours => ""
+  }
+}
+
 pub fn standing(goal: Goal, pattern: Pattern) -> Text {
   match goal {
     :reaches(prize, hand) =>

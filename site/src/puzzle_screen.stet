@@ -1,17 +1,26 @@
 // The puzzle that a link gives.
+import router
 import ./attempt { Attempt }
 import ./background
 import ./challenge { Challenge }
 import ./dropped { Dropped }
 import ./goals { are_met }
 import ./progress
-import ./puzzle { Puzzle, Verdict }
+import ./puzzle { Puzzle, Title, Verdict }
 import ./puzzle_link { Link }
 import ./puzzle_wording
 import ./sharing { CopyLink }
 import ./theater { Rehearsal }
 
 const refusal = "That puzzle can’t be played."
+
+// The puzzle that was last set or dealt, which needs no second search.
+var fresh: Puzzle? = none
+
+pub fn open(puzzle: Puzzle, title: Title) {
+  @fresh = puzzle
+  router.push(Link { draft: puzzle.draft, title }.address())
+}
 
 // This has to be keyed by its query.
 pub view PuzzleScreen(query: Str) {
@@ -23,9 +32,15 @@ pub view PuzzleScreen(query: Str) {
 
 // Anyone can write a link, so its puzzle is judged as a setter's is.
 view Opening(link: Link) {
-  var verdict: Verdict? = none
+  var verdict: Verdict? = if @fresh is some(puzzle) and puzzle.draft == link.draft {
+    :accepted(puzzle)
+  } else {
+    none
+  }
 
   task judge {
+    run while @verdict is none
+
     draft = link.draft
     @verdict = await background.run(() => draft.judge())
   }
@@ -70,7 +85,12 @@ view Playing(puzzle: Puzzle, link: Link) {
     }
   }
 
-  <Challenge attempt={edit @attempt} goals={puzzle.draft.goals} par={puzzle.par} best={@entry?.best}>
+  <Challenge
+    attempt={edit @attempt}
+    goals={puzzle.draft.goals}
+    par={puzzle.par}
+    best={@entry?.best}
+  >
     view heading() { <Heading title={link.title}/> }
     <CopyLink query={link.query()}/>
   </Challenge>

@@ -1,0 +1,171 @@
+// Setting a puzzle from the pattern in free play.
+import icons { Icon }
+import ./background
+import ./goal_kinds { Kind }
+import ./goal_wording
+import ./goals { Goal, Prize }
+import ./notation
+import ./pattern { Pattern }
+import ./puzzle { Draft, Goals, Verdict, max_goals, title_of }
+import ./puzzle_link { Link }
+import ./puzzle_screen
+import ./puzzle_wording
+import ./sharing { CopyLink }
+import ./theater { Rehearsal }
+
+// `detail` is a position among the kind's goals.
+data Choice { kind: Kind, prize: Prize = :gold, detail: Int = 0 }
+
+fn Choice.goal(self) -> Goal { @kind.goals(@prize)[@detail] }
+
+pub view Setter(pattern: Pattern, on.cancel) {
+  var choices: List<Choice> = [Choice { kind: :tours }]
+  var ceiling = pattern.ceiling
+  var text = ""
+  live title = title_of(@text)
+  live draft = Draft {
+    start: pattern.lowered_to(@ceiling) else panic("that ceiling isn't on offer"),
+    goals: Goals.of(@choices.map(choice => choice.goal())) else panic("a goal too many or too few"),
+  }
+
+  // A verdict is kept with its draft, so that it's never shown for other choices.
+  var judged: (Draft, Verdict)? = none
+  live verdict = if @judged is some((asked, answer)) and asked == @draft {
+    some(answer)
+  } else {
+    none
+  }
+
+  live link = if @verdict is some(:accepted(_)) and @title is some(title) {
+    some(Link { draft: @draft, title })
+  } else {
+    none
+  }
+
+  task judge {
+    restart on @draft
+
+    asked = @draft
+    @judged = (asked, await background.run(() => asked.judge()))
+  }
+
+  fn add_goal() {
+    unused = Kind.all.first_where(kind => not @choices.any(choice => choice.kind == kind))
+    @choices.push(Choice { kind: unused else panic("every kind is in use") })
+    Window.focus("goal-{@choices.size}")
+  }
+
+  fn remove_goal(index: Int) {
+    _ = @choices.remove(index)
+    Window.focus("goal-{min(index + 1, @choices.size)}")
+  }
+
+  fn play() {
+    if @verdict is some(:accepted(puzzle)) and @title is some(title) {
+      puzzle_screen.open(puzzle, title)
+    }
+  }
+
+  <Rehearsal pattern={@draft.start}>
+    <hgroup>
+      <h1>"Set a puzzle"</h1>
+      <p>"From {notation.of_pattern(pattern)}"</p>
+    </hgroup>
+    <form class="setter" on.submit={play()}>
+      for index, _ in @choices key index {
+        <GoalFields
+          choice={edit @choices[index]}
+          number={index + 1}
+          can_remove={@choices.size > 1}
+          on.remove={remove_goal(index)}
+        />
+      }
+      if @choices.size < max_goals {
+        <button type="button" class="ghost small" on.click={add_goal()}>
+          <Icon name={icons.plus}/>"Add a goal"
+        </button>
+      }
+      <div class="fields">
+        <label>
+          "Ceiling"
+          <select value={edit @ceiling}>
+            for height in pattern.highest_throw()..=pattern.ceiling {
+              <option value={height}>{height}</option>
+            }
+          </select>
+        </label>
+        <label class="title">
+          "Title (optional)"
+          <input
+            dir="auto"
+            autocomplete="off"
+            aria-invalid={@title is none}
+            aria-describedby={if @title is none { "long-title" }}
+            value={edit @text}
+          />
+        </label>
+      </div>
+      if @title is none {
+        <small id="long-title" class="danger" role="alert">
+          {puzzle_wording.describe_flaw(:long_title)}
+        </small>
+      }
+      <p class="verdict" role="status">
+        match @verdict {
+          none => { <span class="spinner"></span>{puzzle_wording.searching} }
+          some(:accepted(puzzle)) => <strong>"Par is {puzzle.par}."</strong>
+          some(:refused(objection)) => "{puzzle_wording.describe_objection(objection)}"
+        }
+      </p>
+      <div class="actions">
+        if @link is some(link) {
+          <button class="primary">"Play it"</button>
+          <CopyLink query={link.query()}/>
+        }
+        <button type="button" class="ghost cancel" on.click={on.cancel()}>"Cancel"</button>
+      </div>
+    </form>
+  </Rehearsal>
+}
+
+view GoalFields(edit choice: Choice, number: Int, can_remove: Bool, on.remove) {
+  live name = "Goal {number}"
+
+  <div class="choice" role="group" aria-label="{@name}: {goal_wording.demand(@choice.goal())}">
+    <div class="fields">
+      <select
+        id="goal-{number}"
+        aria-label={@name}
+        value={@choice.kind}
+        on.change={@choice = Choice { kind: value, prize: @choice.prize }}
+      >
+        for kind in Kind.all { <option value={kind.name}>{kind.label}</option> }
+      </select>
+      if can_remove {
+        <button
+          type="button"
+          class="ghost icon"
+          aria-label="Remove goal {number}"
+          on.click={on.remove()}
+        >
+          <Icon name={icons.x}/>
+        </button>
+      }
+    </div>
+    <div class="fields">
+      if @choice.kind.has_prize {
+        <select aria-label="{@name}: Club" value={edit @choice.prize}>
+          for prize in Prize.all { <option value={prize.name}>{prize.title}</option> }
+        </select>
+      }
+      if not @choice.kind.detail.is_empty() {
+        <select aria-label="{@name}: {@choice.kind.detail}" value={edit @choice.detail}>
+          for detail, goal in @choice.kind.goals(@choice.prize) key detail {
+            <option value={detail}>{goal_wording.detail(goal)}</option>
+          }
+        </select>
+      }
+    </div>
+    <small>{goal_wording.demand(@choice.goal())}</small>
+  </div>
+}
