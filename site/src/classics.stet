@@ -1,6 +1,7 @@
-// The well-known passing patterns that the acts start from.
+// The well-known passing patterns that the acts and deals start from.
 import ./notation
 import ./pattern { Pattern }
+import ./siteswap_link
 
 pub table Classic | title: Str              | siteswap: Str {
   flips           | "Four-club warm-up"     | "2p 2 2p 2 | 2p 2 2p 2"
@@ -16,3 +17,9 @@ pub table Classic | title: Str              | siteswap: Str {
 }
 
 pub fn Classic.under(self, ceiling: Int) -> Pattern { notation.known(@siteswap, ceiling) }
+
+// Under the highest ceiling that it can have.
+pub fn Classic.unrestricted(self) -> Pattern {
+  :accepted(pattern) = siteswap_link.read(@siteswap) else panic("a classic can't be juggled")
+  pattern
+}

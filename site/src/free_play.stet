@@ -12,13 +12,7 @@ import ./siteswap_link
 import ./theater { Theater }
 import ./wording
 
-pub const default_pattern = siteswap_link.encode(unrestricted(:three_count))
-
-// A classic under the highest ceiling that it can have.
-fn unrestricted(classic: Classic) -> Pattern {
-  :accepted(pattern) = siteswap_link.read(classic.siteswap) else panic("a classic can't be juggled")
-  pattern
-}
+pub const default_pattern = siteswap_link.encode(Classic.three_count.unrestricted())
 
 fn address_of(pattern: Pattern) -> Href { "/?pattern={siteswap_link.encode(pattern)}" }
 
@@ -81,7 +75,7 @@ pub view FreePlay(linked: Pattern) {
         <menus.Menu id="classics">
           view label() { "Start from a classic" <Icon name={icons.chevron_down}/> }
           for classic in Classic.all {
-            <menus.MenuItem on.click={load(unrestricted(classic), "classics")}>
+            <menus.MenuItem on.click={load(classic.unrestricted(), "classics")}>
               {classic.title}
             </menus.MenuItem>
           }

@@ -157,7 +157,7 @@ pub fn Pattern.swapped(self, a: Slot, b: Slot) -> Pattern fails Refusal {
   if a == b { fail Refusal.same_throw }
   shift = @partner_shift(a, b)
   if @refusal_with(a, b, shift) is some(refusal) { fail refusal }
-  var landings = @landings
+  var landings = copy @landings
   landings[a] = @landings[b] + shift
   landings[b] = @landings[a] - shift
   Pattern { ..self, landings }

@@ -5,7 +5,9 @@ import ./wording
 
 pub const searching = "Searching for par…"
 
-pub fn heading(title: Str) -> Text { if title.is_empty() { "Untitled puzzle" } else { title } }
+pub fn heading(title: Str) -> Text {
+  if title.is_empty() { "Untitled puzzle" } else { title }
+}
 
 pub fn describe_objection(objection: Objection) -> Text {
   match objection {
@@ -19,7 +21,8 @@ pub fn describe_flaw(flaw: Flaw) -> Text {
   match flaw {
     :repeated_part(name) => "The link has “{name}” more than once."
     :siteswap(fault) => wording.describe_fault(fault)
-    :ceiling(lowest, highest) if lowest == highest => "For this pattern, the ceiling must be {lowest}."
+    :ceiling(lowest, highest) if lowest == highest =>
+      "For this pattern, the ceiling must be {lowest}."
     :ceiling(lowest, highest) =>
       "The ceiling must be from {lowest}, which is the highest throw, up to {highest}."
     :unknown_goal(number) => "The link’s goal number {number} doesn’t exist."

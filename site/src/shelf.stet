@@ -12,7 +12,9 @@ pub data Shelf { entries: Map<Text, Entry> = Map() }
 Shelf is Json
 
 spec fn differ_only_in(before: Shelf, after: Shelf, id: Str) -> Bool {
-  every other: Text { other == id or after.entries.get(other) == before.entries.get(other) }
+  every other: Text {
+    other == id or after.entries.get(other) == before.entries.get(other)
+  }
 }
 
 // Puts a puzzle first, and lists it if it's new.
@@ -43,7 +45,8 @@ pub fn Shelf.keep_route(edit self, id: Str, route: [Swap], is_won: Bool) {
   claim @entries.has(id) == old @entries.has(id)
   claim if old @entries.get(id) is some(before) and @entries.get(id) is some(after) {
     after == Entry { ..before, route, best: after.best }
-      and after.best == if is_won { some(min(route.size, before.best else route.size)) } else { before.best }
+      and after.best
+        == if is_won { some(min(route.size, before.best else route.size)) } else { before.best }
   }
 
   if edit @entries.get(id) is some(entry) {

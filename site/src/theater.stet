@@ -9,7 +9,13 @@ import ./stage { Stage }
 
 // `brief` says what the player is here to do, `tools` goes beside Undo, and the children go at
 // the top of the stage.
-pub view Theater(edit attempt: Attempt, brief: view(), tools: view(), children: view(), is_locked: Bool = false) {
+pub view Theater(
+  edit attempt: Attempt,
+  brief: view(),
+  tools: view(),
+  children: view(),
+  is_locked: Bool = false,
+) {
   task open_the_show { playback.rewind() }
 
   task obey_keys {
