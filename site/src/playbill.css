@@ -17,3 +17,8 @@ li { display: grid; margin: 0; }
 
 .playbill :global(li a:hover) { border-color: var(--gold); }
 small { color: var(--muted-foreground); }
+
+.playbill :global(h3) { margin: 0; font: 700 1.15rem var(--font-heading); }
+.deals { display: flex; flex-wrap: wrap; align-items: center; justify-content: space-between; gap: 0.5rem 1rem; margin-block: 1.25rem; }
+.levels { display: flex; flex: 0 1 22rem; flex-wrap: wrap; gap: 0.3rem; }
+.levels :global(button) { flex: 1; padding-inline: 0.3rem; white-space: nowrap; }

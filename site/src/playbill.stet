@@ -3,6 +3,8 @@ import icons { Icon }
 import widgets/dialog
 import ./acts { max_stars, program }
 import ./applause { Stars }
+import ./dealer { Level }
+import ./dealing { DealButtons }
 import ./progress
 import ./your_puzzles { YourPuzzles }
 
@@ -26,6 +28,13 @@ pub view Playbill(on.close) {
         </li>
       }
     </ol>
+    <section class="deals">
+      <hgroup>
+        <h3>"Deal a puzzle"</h3>
+        <p>"Easy has a par of 2, Medium 3 and Hard 4."</p>
+      </hgroup>
+      <div class="levels"><DealButtons levels={Level.all} on.dealt={on.close()}/></div>
+    </section>
     <YourPuzzles on.open={on.close()}/>
   </dialog.Dialog>
 }

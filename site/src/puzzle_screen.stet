@@ -3,6 +3,8 @@ import router
 import ./attempt { Attempt }
 import ./background
 import ./challenge { Challenge }
+import ./dealer { level_after }
+import ./dealing { DealButtons }
 import ./dropped { Dropped }
 import ./goals { are_met }
 import ./progress
@@ -92,6 +94,7 @@ view Playing(puzzle: Puzzle, link: Link) {
     best={@entry?.best}
   >
     view heading() { <Heading title={link.title}/> }
+    view encore() { <DealButtons class="primary small" levels={[level_after(puzzle.par)]}/> }
     <CopyLink query={link.query()}/>
   </Challenge>
 }

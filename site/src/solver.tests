@@ -1,4 +1,5 @@
 import ./acts { program }
+import ./dealer { Level, deal }
 import ./notation { known }
 import ./samples { Sample }
 
@@ -30,6 +31,12 @@ fn can_win_within(pattern: Pattern, goals: [Goal], swaps: Int) -> Bool {
 test "trying every run of swaps finds none that beats an act's par" {
   act = program[each(0..program.size)]
   expect not can_win_within(act.start, act.goals, act.par - 1)
+}
+
+test "nor any that beats a dealt puzzle's" {
+  set_time_limit(120s)
+  puzzle = deal(each(Level.all), [], each(0..3))
+  expect not can_win_within(puzzle.draft.start, puzzle.draft.goals, puzzle.par - 1)
 }
 
 test "from any pattern, the solver finds a shortest way if there is one" (
