@@ -46,3 +46,6 @@
 
 .dialog-title { display: flex; align-items: center; gap: 0.75rem; }
 .dialog-title h2 { flex: 1; margin: 0; font: 700 1.5rem var(--font-heading); }
+
+/* A question may quote a puzzle's title, which needn't have a space in it. */
+dialog.confirm { overflow-wrap: anywhere; }

@@ -1,5 +1,5 @@
 import test_tabs { BrowserTab, css, open_tab }
-import ./playing { charted, swap }
+import ./playing { charted, finish_search, open_puzzle, swap, win_zoe, zoe }
 
 with test_tabs
 
@@ -131,6 +131,56 @@ test "the longest loop fits a phone" {
   tab.resize(340, 700)
   expect not tab.overflows_horizontally(css("html"))
   expect tab.bounding_box("Bo, beat 8").width >= 30.0
+}
+
+fn expect_inside(tab: BrowserTab, outer: Str, parts: Str) {
+  (frame, boxes) = (tab.bounding_box(css(outer)), tab.bounding_boxes(css("{outer} :is({parts})")))
+  expect not boxes.is_empty() and not tab.overflows_horizontally(css(outer))
+  expect boxes.all(box => frame.x <= box.x and box.x + box.width <= frame.x + frame.width)
+  expect not tab.overflows_horizontally(css("html"))
+}
+
+test "setting, playing and listing a puzzle fit the window, even with the widest title" {
+  set_time_limit(120s)
+  title = "W".repeat(40)
+  tab = open_tab("/?pattern=3p33_3p33")
+  tab.resize(each(340, 390, 1000), 700)
+  tab.click("Pause")
+  tab.click("Set a puzzle")
+  tab.click("Add a goal")
+  tab.type("Goal 2", "Caught more by the other")
+  tab.type("Title (optional)", title)
+  finish_search()
+  expect_inside(tab, ".brief", "button, select, input")
+
+  tab.type("Goal 2", "Kept with its owner")
+  tab.type("Goal 2: Club", "Ruby")
+  finish_search()
+  tab.click("Play it")
+  win_zoe(tab)
+  expect_inside(tab, ".brief", "h1")
+  expect_inside(tab, ".board", "button")
+  expect_inside(tab, "body", ".applause")
+  tab.click("Acts")
+  expect_inside(tab, ".playbill", "a, button")
+  tab.click("Remove {title}")
+  expect_inside(tab, ".confirm", "button")
+}
+
+test "the help explains setting and dealing" {
+  tab = open_tab("/")
+  tab.click("How to play")
+  expect tab.texts(css(".help strong"))[4..] == ["Set a puzzle.", "Deal a puzzle."]
+}
+
+test "random use of a puzzle or the setter breaks nothing" {
+  set_time_limit(120s)
+  is_setting = each(true, false)
+  tab = open_puzzle(if is_setting { "/?pattern=3p333_3p333" } else { zoe })
+  tab.set_frame_rate(4)
+  tab.click("Pause")
+  if is_setting { tab.click("Set a puzzle") } else { win_zoe(tab) }
+  tab.run_random_steps(60)
 }
 
 test "random use breaks nothing" {

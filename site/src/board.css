@@ -12,4 +12,10 @@ footer {
 
 /* There's always room for two lines, so the buttons stay put as the words change. */
 .commentary { flex: 1 1 20rem; display: flex; align-items: center; min-height: 2lh; margin: 0; }
-.tools { display: flex; gap: 0.25rem; margin-inline-start: auto; }
+.tools { display: flex; flex-wrap: wrap; justify-content: end; gap: 0.25rem; margin-inline-start: auto; }
+
+/* A puzzle has five tools, which just fit across a phone. */
+@media (width < 420px) {
+  .tools { column-gap: 0; }
+  .tools > :global(:not(.icon)) { gap: 0.3rem; padding-inline: 0.45rem; }
+}

@@ -32,6 +32,16 @@ pub view Help(on.close) {
       "They’re judged over whole circuits, however many laps those take. Par earns three stars, and "
       "up to two swaps more earns two."
     </p>
+    <p>
+      <strong>"Set a puzzle. "</strong>
+      "In Free play, choose up to three goals and a ceiling for the pattern on the chart. The page "
+      "works out par, which can be up to 4 swaps. Then play it, or copy its link for a friend."
+    </p>
+    <p>
+      <strong>"Deal a puzzle. "</strong>
+      "Acts deals new ones: Easy, Medium or Hard, with a par of 2, 3 or 4. Any puzzle that you’ve "
+      "made a swap in is kept there under Your puzzles, with stars of its own, until you remove it."
+    </p>
     <shortcuts.Sheet commands={keys.commands}/>
   </dialog.Dialog>
 }
