@@ -2,7 +2,7 @@
 
 A juggling puzzle. Ada and Bo repeat a passing pattern, which is shown on a stage and as a looping chart. Pick two throws on the chart, and they exchange where and when they land. That splits one circuit of clubs or joins two, and reroutes every catch after it.
 
-Sixteen acts set goals, such as sending the gold club through all four hands. Par earns three stars, up to two swaps more earns two, and anything longer earns one. Undo and hints cost nothing. Free play starts from a classic pattern or a siteswap that you write, and copies a link to what you make. The ? button explains the chart and lists the keys.
+Sixteen acts set goals, such as sending the gold club through all four hands. Par earns three stars, up to two swaps more earns two, and anything longer earns one. Undo and hints cost nothing. Free play starts from a classic pattern or a siteswap that you write, and copies a link to what you make. You can set a puzzle from it to send to a friend, or have a new one dealt. The ? button explains the chart and lists the keys.
 
 It's written in Stet, whose pages are experimental, and it has only been tried in Chromium.
 
@@ -62,6 +62,8 @@ The chart is locked while you set, so Cancel leaves it and Undo as they were. A 
 
 **Dealing.** Acts deals an Easy, Medium or Hard puzzle, with a par of exactly 2, 3 or 4. It starts from a classic under any ceiling that a setter could choose, and has no title. It has two or three goals, at least one of which names gold or ruby, and it's never the same as an act or a listed puzzle. A puzzle's applause deals another at the same par, or Easy after a par of 1. Closing Acts, or leaving the applause, calls off a deal.
 
+**Speed.** These were measured by hand on the built site, in Chromium. The slowest search that was found, in vain on 8 beats under a ceiling of 6, took 3 seconds at full frame rate. The slowest of 600 deals took a quarter of a second. If the worker's script can't be loaded, a search runs on the page itself, which pauses meanwhile.
+
 ### A puzzle's link
 
     /?puzzle=3p-3-3-3p-3-3_3p-3-3-3p-3-3&goals=gold-tours_ruby-home&title=Zo%C3%AB&ceiling=6
@@ -99,6 +101,9 @@ These are proved for every pattern:
 - All ten kinds of goal get the verdict that watching for ever would give, and a set of goals is met just when each one is. Shares of the catches are counted each time that the prize is back where it began.
 - Any throw can be picked up, and a refused swap keeps hold of it. With a throw held, the swaps on offer are exactly the legal ones. Picking one makes that swap, adds one to the count, and records rightly whether it split or joined. Any other pick, a hint, or letting go changes neither the pattern nor the count.
 - Two rows of throws give exactly the pattern that they spell, repeated to fill the shortest loop, with the ceiling above and at most 8 clubs. Or else they're refused for the first of reasons 2 to 6 that applies, with true counts, throws and hand. That's measured against the definitions at the end of site/src/siteswap.stet. Turning text into those rows is only tested.
+- The search behind pars and hints returns swaps that win, and no shorter run does. If it returns none, no run within its limit wins.
+- Every puzzle that's accepted, whether it was set, linked or dealt, can be won in exactly its par and in no fewer swaps, and that par is from 1 to 4. Any other is refused for the first of its three reasons that's true. Reading its pattern, ceiling and goals from a link or the form is only tested.
+- Opening, playing or removing a puzzle changes only what's saved under its own id. A swap puts it first, its best is the fewest swaps that it has been won in, and removing it leaves nothing. That different puzzles have different ids is only tested, and so is telling the list of each swap and win.
 
 The proofs stop at those values. No claim says what the page draws or says, or that a button calls the right function. These are only tested:
 
@@ -108,13 +113,17 @@ The proofs stop at those values. No claim says what the page draws or says, or t
 - **Keeping your swaps,** in an act and in free play, on drawn runs of moves that are broken by a reload, a new tab, or a link and Back.
 - **The keys,** from each place that Tab stops in an act and in free play. Enter and Space on a throw are compared with a click.
 - **The words** of every kind of demand, and the figures beneath them, on examples. Previews, news and reasons for refusals are compared with the plain model on drawn patterns.
-- **Pars and hints.** Each par can be reached, and trying every shorter run of swaps finds none that wins. From drawn patterns, the hints' search is compared with that one, up to two swaps deep.
+- **The acts' pars, and the hints.** Each par can be reached, and trying every shorter run of swaps finds none that wins. Following the hints wins every act, and a deal of each level, in par.
+- **Puzzles' links.** Drawn puzzles with drawn titles read back exactly, and are refused if they're cut short anywhere. Each refusal is tested on examples.
+- **Setting, listing and dealing,** on the page: every goal can be chosen, an overtaken search never answers, and several tabs share one list. Acts' saved stars and swaps still open, and a puzzle leaves them alone. That a deal starts from a classic, and that deals vary, are tested on fixed seeds.
 - **Each club's place** at each beat, against a throw-by-throw simulation, and its color, its motion and the laps of its journey.
 - **Reading siteswaps and links.** The form is compared with a plain statement of it, with any two marks put anywhere in three siteswaps. The whole reading is compared with a plain model, on every siteswap of one or two throws each up to a height of 7, on drawn longer ones, and on drawn patterns with one throw changed to every height from -12 to 12. The words of each refusal, and that it leaves the chart alone, are tested on examples.
-- **What covers what,** in Chromium at several widths: the applause and the scene, the names and the discs, and the longest loop in its field.
+- **What covers what,** in Chromium at several widths: the applause and the scene, the names and the discs, and the longest loop in its field. So are a 3's peak and the heads, and a puzzle's controls on a phone.
 - **`/index.html`,** against `/`, with seven queries.
 
 A few things are checked as the page runs, and would panic if they failed: that a picked throw is on the chart, that there's a color for each circuit, and that each throw has a club and each club a throw.
+
+The dealer draws until a puzzle passes its checks: the level's par, two or three goals, one that names a prize, and an id that no act or listed puzzle has. It's proved that no deal skips those checks, but not that the drawing ends.
 
 ## The code
 
@@ -124,10 +133,11 @@ It's all in site/src. The proofs/ folder at the top has proofs that `stet prove`
 |-|-|
 | Rules | hands, pattern, circuits, goals, clubs |
 | What they're proved against, and the lemmas | endless, proofs/ |
-| Puzzles | acts, classics, solver, attempt, siteswap, notation, siteswap_link |
-| Geometry and words | point, chart_layout, motion, wording, goal_wording |
-| Shared state | playback, progress, keys |
-| Screens | app, act_screen, free_play, theater, playbill, help |
-| Their parts | board, chart, stage, performers, scenery, journeys, applause |
+| Acts and patterns | acts, classics, solver, attempt, siteswap, notation, siteswap_link |
+| Puzzles | puzzle, goal_kinds, puzzle_link, dealer, shelf |
+| Geometry and words | point, chart_layout, motion, wording, goal_wording, puzzle_wording |
+| Shared state | playback, progress, keys, background |
+| Screens | app, act_screen, puzzle_screen, free_play, setter, challenge, theater, playbill, help, dropped |
+| Their parts | board, chart, stage, performers, scenery, journeys, applause, your_puzzles, dealing, sharing |
 
-The page uses Stet's look, icons, dialogs, menus, toasts, tooltips, shortcuts and undo. It leaves out extra/zoomable, since the chart is laid out to fit a phone whole, and tabs, since the acts and free play are links with their own addresses.
+The page uses Stet's look, icons, dialogs, menus, toasts, tooltips, shortcuts and undo. It leaves out extra/zoomable, since the chart is laid out to fit a phone whole, and tabs, since the acts and free play are links with their own addresses. Your puzzles is a list of links like the acts, with nothing to sort or filter, so it isn't an extra/data_table. The setter's short lists are the browser's own selects, and not comboboxes.

@@ -57,7 +57,7 @@ pub fn expect_board(tab: BrowserTab, game: Game) {
   expect tab.is_disabled(role(:button, "Start over")) == (game.swaps() == 0)
 }
 
-// The puzzle of the ticket's first case, which `win_zoe` wins in par.
+// A puzzle of par 3 with an awkward title, which `win_zoe` wins in par.
 pub const zoe = "/?puzzle=3p-3-3-3p-3-3_3p-3-3-3p-3-3&goals=gold-tours_ruby-home"
   + "&title=Zo%C3%AB+%26+Bo%3A+100%25+%231%3F&ceiling=6"
 

@@ -94,7 +94,9 @@ view Playing(puzzle: Puzzle, link: Link) {
     best={@entry?.best}
   >
     view heading() { <Heading title={link.title}/> }
-    view encore() { <DealButtons class="primary small" levels={[level_after(puzzle.par)]}/> }
+    view encore() {
+      <DealButtons class="primary small" levels={[level_after(puzzle.par)]}/>
+    }
     <CopyLink query={link.query()}/>
   </Challenge>
 }
