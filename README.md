@@ -2,7 +2,7 @@
 
 A juggling puzzle. Ada and Bo repeat a passing pattern, which is shown on a stage and as a looping chart. Pick two throws on the chart, and they exchange where and when they land. That splits one circuit of clubs or joins two, and reroutes every catch after it.
 
-Sixteen acts set goals, such as sending the gold club through all four hands. Par earns three stars, up to two swaps more earns two, and anything longer earns one. Undo and hints cost nothing. Free play starts from a classic pattern or a siteswap that you write, and copies a link to what you make. You can set a puzzle from it to send to a friend, or have a new one dealt. The ? button explains the chart and lists the keys.
+Sixteen acts set goals, such as sending the gold club through all four hands. Par earns three stars, up to two swaps more earns two, and anything longer earns one. Undo and hints cost nothing. Free play starts from a classic pattern or a siteswap that you write, and copies a link to what you make. You can set a puzzle from it to send to a friend, have a new one dealt, and edit any that you've played. The ? button explains the chart and lists the keys.
 
 It's written in Stet, whose pages are experimental, and it has only been tried in Chromium.
 
@@ -60,7 +60,19 @@ The chart is locked while you set, so Cancel leaves it and Undo as they were. A 
 - Removing one asks first, and then forgets its best and its swaps. If it's open in any tab, it goes back to its start.
 - Puzzles are scored apart from the acts, even one that copies an act, and add nothing to the 48 stars.
 
-**Dealing.** Acts deals an Easy, Medium or Hard puzzle, with a par of exactly 2, 3 or 4. It starts from a classic under any ceiling that a setter could choose, and has no title. It has two or three goals, at least one of which names gold or ruby, and it's never the same as an act or a listed puzzle. A puzzle's applause deals another at the same par, or Easy after a par of 1. Closing Acts, or leaving the applause, calls off a deal.
+**Editing.** Each row of Your puzzles has an Edit button, which opens the setting form on that puzzle's starting pattern, with its goals, ceiling and title filled in. The choices, the search for par and the refusals are those of setting, so the ceiling can go back up to free play's. The pattern can't be edited, and nor can acts.
+
+Nothing that's saved changes until Save, which is offered only for choices that have a par, with a title that fits. It puts the edited puzzle in that row's place, and opens it. Cancel returns to the screen that you came from, as you left it. Going to another screen or reloading also drops the edit.
+
+- A new title, or the same goals in another order, keeps the best and the swaps.
+- Other goals or another ceiling keep the swaps, up to the first that would go over the ceiling.
+- A best has to be a number of swaps that really wins. So it's kept if the edit only removes goals or raises the ceiling, and otherwise dropped. If the kept swaps win the edited puzzle, they count as a win of it. Stars go by the new par.
+- If the edit makes it the same puzzle as another row, the two become one, in the edited row's place and under its title. That has the better best, and the other row's swaps if it has any.
+- The form says beforehand if Save would cost stars or swaps, or join two rows.
+- If the row has gone meanwhile, as in another tab, Save lists the puzzle first, and brings back nothing that was forgotten.
+- Links from before an edit still open the puzzle as it was, and so bring back its old title. Saving from the puzzle's own screen takes that screen's place in the history, so that Back doesn't.
+
+**Dealing.** Acts deals an Easy, Medium or Hard puzzle, with a par of exactly 2, 3 or 4. It starts from a classic under any ceiling that a setter could choose, and has no title. It has two or three goals, at least one of which names gold or ruby, and it's never the same as an act or a listed puzzle. It never asks to get gold into Ada's right hand or ruby into Bo's, where they set off, though a setter or a link may. A puzzle's applause deals another at the same par, or Easy after a par of 1. Closing Acts, or leaving the applause, calls off a deal.
 
 **Speed.** These were measured by hand on the built site, in Chromium. The slowest search that was found, in vain on 8 beats under a ceiling of 6, took 3 seconds at full frame rate. The slowest of 600 deals took a quarter of a second. If the worker's script can't be loaded, a search runs on the page itself, which pauses meanwhile.
 
