@@ -4,6 +4,7 @@ import ./acts { program }
 import ./classics { Classic }
 import ./goal_kinds { Kind }
 import ./goals { Goal, Prize }
+import ./hands { hand_of }
 import ./pattern { Pattern }
 import ./puzzle { Draft, Goals, Puzzle }
 import ./puzzle_link { id_of }
@@ -32,6 +33,8 @@ const tries_for_kinds = 1000
 pub fn deal(level: Level, listed: [Text], seed: Int) -> Puzzle {
   claim result.par == level.par and is_dealable(result.draft)
   claim not act_ids.has(id_of(result.draft)) and not listed.has(id_of(result.draft))
+  claim not result.draft.goals.has(:reaches(:gold, :ada_right))
+  claim not result.draft.goals.has(:reaches(:ruby, :bo_right))
 
   var rng = random.new(seed)
   loop {
@@ -52,11 +55,17 @@ fn is_dealable(draft: Draft) -> Bool {
   goals = draft.goals
   goals.size >= 2
     and goals.any(goal => names_a_prize(goal))
+    and not goals.any(goal => is_met_on_setting_off(goal))
     and not goals.any(goal => goals.any(other => plainly_implies(goal, other)))
 }
 
 fn names_a_prize(goal: Goal) -> Bool {
   goal is not :every_club_tours | :circuit_count(_) | :pass_count(_)
+}
+
+// No swap can fail such a goal.
+fn is_met_on_setting_off(goal: Goal) -> Bool {
+  goal is :reaches(prize, hand) and hand == hand_of(prize.start)
 }
 
 // A goal that comes free with another would only be padding.

@@ -1,12 +1,17 @@
 import ./goal_wording
 import ./puzzle_link
 
+fn has_a_dull_goal(draft: Draft) -> Bool {
+  draft.goals.has(:reaches(:gold, :ada_right)) or draft.goals.has(:reaches(:ruby, :bo_right))
+}
+
 fn expect_fair(puzzle: Puzzle, par: Int) {
   (start, goals) = (puzzle.draft.start, puzzle.draft.goals)
   expect puzzle.par == par and 2 <= goals.size <= 3
   expect Classic.all.any(classic => classic.unrestricted().landings == start.landings)
   demands = goals.map(goal => goal_wording.demand(goal))
   expect demands.any(demand => demand.contains("gold") or demand.contains("ruby"))
+  expect not has_a_dull_goal(puzzle.draft)
 
   // It's an ordinary puzzle, so its link opens it.
   link = puzzle_link.Link { draft: puzzle.draft, title: "" }
@@ -39,6 +44,14 @@ test "deals vary, and use every classic and every kind of goal" {
     of_kind = kind.goals(:gold) + kind.goals(:ruby)
     expect 0 < drafts.count(draft => draft.goals.any(goal => of_kind.has(goal))) < 50
   }
+}
+
+test "a deal may send a prize to any hand but the one that it sets off from" {
+  set_time_limit(120s)
+  dealt = Set.of(List.filled_by(200, seed => deal(:easy, [], seed)).flat_map(it => it.draft.goals))
+  of_kind = Kind.reaches.goals(:gold) + Kind.reaches.goals(:ruby)
+  expect of_kind.filter(goal => not dealt.has(goal))
+    == [:reaches(:gold, :ada_right), :reaches(:ruby, :bo_right)]
 }
 
 // Lucky seven could be dealt, if it weren't an act.

@@ -34,6 +34,11 @@ test "a link can't name its own par" {
   expect score(open_puzzle("{zoe}&par=1#par=1")) == "0 swaps · par 3"
 }
 
+test "a link may have a goal that's never dealt" {
+  tab = open_puzzle("/?puzzle=3p333_3p333&goals=gold-reaches-ada-right_ruby-passed&ceiling=3")
+  expect score(tab) == "0 swaps · par 3" and tab.count(css(".goal")) == 2
+}
+
 test "a hint in a puzzle says when starting over is shorter" {
   tab = open_puzzle("/?puzzle=3p333_3p333&goals=gold-home_ruby-home&ceiling=4")
   swap(tab, "Ada, beat 3", "Bo, beat 3")
