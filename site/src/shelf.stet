@@ -2,7 +2,7 @@
 import json { Json }
 import ./solver { Swap }
 
-// `query` is the link that was last opened, which has the title. The puzzle with the highest `turn`
+// `query` is the link that was last opened or saved, which has the title. The puzzle with the highest `turn`
 // is the one that was last swapped in.
 pub data Entry { query: Text, par: Int, turn: Int, best: Int? = none, route: List<Swap> = [] }
 Entry is Json
@@ -53,6 +53,40 @@ pub fn Shelf.keep_route(edit self, id: Str, route: [Swap], is_won: Bool) {
     entry.route = copy route
     if is_won { entry.best = min(route.size, entry.best else route.size) }
   }
+}
+
+// Puts `edited` in a row's stead. If its puzzle has another row already, the two become one.
+pub fn Shelf.replace(edit self, id: Str, new_id: Str, edited: Entry) {
+  claim every other: Text {
+    other == id or other == new_id or @entries.get(other) == old @entries.get(other)
+  }
+
+  claim id == new_id or not @entries.has(id)
+  claim @entries.get(new_id) is some(entry)
+    and if id != new_id and old @entries.get(new_id) is some(twin) {
+      entry == Entry { ..edited, best: entry.best, route: entry.route }
+        and is_better_of(entry.best, edited.best, twin.best)
+        and entry.route == if twin.route.is_empty() { edited.route } else { twin.route }
+    } else {
+      entry == edited
+    }
+
+  _ = @entries.swap_remove(id)
+  var entry = edited
+  if @entries.get(new_id) is some(twin) {
+    if twin.best is some(swaps) { entry.best = min(swaps, entry.best else swaps) }
+    if not twin.route.is_empty() { entry.route = twin.route }
+  }
+
+  @entries[new_id] = entry
+}
+
+spec fn is_better_of(best: Int?, a: Int?, b: Int?) -> Bool {
+  (best == a or best == b) and is_no_worse(best, a) and is_no_worse(best, b)
+}
+
+pub spec fn is_no_worse(best: Int?, other: Int?) -> Bool {
+  if other is some(swaps) { best is some(fewest) and fewest <= swaps }
 }
 
 pub fn Shelf.remove(edit self, id: Str) {
