@@ -1,4 +1,4 @@
-// Setting a puzzle from the pattern in free play.
+// Setting a puzzle from the pattern in free play, and the form that editing shares.
 import icons { Icon }
 import ./background
 import ./goal_kinds { Kind }
@@ -6,11 +6,12 @@ import ./goal_wording
 import ./goals { Goal, Prize }
 import ./notation
 import ./pattern { Pattern }
-import ./puzzle { Draft, Goals, Verdict, max_goals, title_of }
+import ./puzzle { Draft, Goals, Puzzle, Title, Verdict, max_goals, title_of }
 import ./puzzle_link { Link }
 import ./puzzle_screen
 import ./puzzle_wording
 import ./sharing { CopyLink }
+import ./siteswap { unrestricted }
 import ./theater { Rehearsal }
 
 // `detail` is a position among the kind's goals.
@@ -18,13 +19,46 @@ data Choice { kind: Kind, prize: Prize = :gold, detail: Int = 0 }
 
 fn Choice.goal(self) -> Goal { @kind.goals(@prize)[@detail] }
 
+fn Choice.of(goal: Goal) -> Choice {
+  for kind in Kind.all {
+    for prize in Prize.all {
+      if kind.goals(prize).find(goal) is some(detail) { return Choice { kind, prize, detail } }
+    }
+  }
+
+  panic("that goal can't be set")
+}
+
 pub view Setter(pattern: Pattern, on.cancel) {
-  var choices: List<Choice> = [Choice { kind: :tours }]
-  var ceiling = pattern.ceiling
-  var text = ""
+  <PuzzleForm
+    heading="Set a puzzle"
+    initial={Link { draft: Draft { start: pattern, goals: [:tours(:gold)] }, title: "" }}
+    on.accept={puzzle_screen.open(value.0, value.1)}
+    on.cancel={on.cancel()}
+  >
+    view offer(puzzle, title) {
+      <button class="primary">"Play it"</button>
+      <CopyLink query={Link { draft: puzzle.draft, title }.query()}/>
+    }
+  </PuzzleForm>
+}
+
+// `initial` fills in the fields. `offer` goes beside Cancel while the choices have a par and the
+// title fits, and has the button that submits them.
+pub view PuzzleForm(
+  heading: Str,
+  initial: Link,
+  offer: view(Puzzle, Title),
+  on.accept: (Puzzle, Title),
+  on.cancel,
+) {
+  var choices = initial.draft.goals.map(goal => Choice.of(goal))
+  var ceiling = initial.draft.start.ceiling
+  var text: Text = initial.title
+  live pattern = unrestricted(initial.draft.start)
   live title = title_of(@text)
   live draft = Draft {
-    start: pattern.lowered_to(@ceiling) else panic("that ceiling isn't on offer"),
+    start: @pattern.lowered_to(@ceiling) else panic("that ceiling isn't on offer"),
     goals: Goals.of(@choices.map(choice => choice.goal())) else panic("a goal too many or too few"),
   }
 
@@ -36,8 +70,8 @@ pub view Setter(pattern: Pattern, on.cancel) {
     none
   }
 
-  live link = if @verdict is some(:accepted(_)) and @title is some(title) {
-    some(Link { draft: @draft, title })
+  live chosen = if @verdict is some(:accepted(puzzle)) and @title is some(title) {
+    some((puzzle, title))
   } else {
     none
   }
@@ -60,18 +94,12 @@ pub view Setter(pattern: Pattern, on.cancel) {
     Window.focus("goal-{min(index + 1, @choices.size)}")
   }
 
-  fn play() {
-    if @verdict is some(:accepted(puzzle)) and @title is some(title) {
-      puzzle_screen.open(puzzle, title)
-    }
-  }
-
   <Rehearsal pattern={@draft.start}>
     <hgroup>
-      <h1>"Set a puzzle"</h1>
-      <p>"From {notation.of_pattern(pattern)}"</p>
+      <h1>{heading}</h1>
+      <p>"From {notation.of_pattern(@pattern)}"</p>
     </hgroup>
-    <form class="setter" on.submit={play()}>
+    <form class="setter" on.submit={if @chosen is some(chosen) { on.accept(chosen) }}>
       for index, _ in @choices key index {
         <GoalFields
           choice={edit @choices[index]}
@@ -89,7 +117,7 @@ pub view Setter(pattern: Pattern, on.cancel) {
         <label>
           "Ceiling"
           <select value={edit @ceiling}>
-            for height in pattern.highest_throw()..=pattern.ceiling {
+            for height in @pattern.highest_throw()..=@pattern.ceiling {
               <option value={height}>{height}</option>
             }
           </select>
@@ -118,10 +146,7 @@ pub view Setter(pattern: Pattern, on.cancel) {
         }
       </p>
       <div class="actions">
-        if @link is some(link) {
-          <button class="primary">"Play it"</button>
-          <CopyLink query={link.query()}/>
-        }
+        if @chosen is some((puzzle, title)) { offer(puzzle, title) }
         <button type="button" class="ghost cancel" on.click={on.cancel()}>"Cancel"</button>
       </div>
     </form>

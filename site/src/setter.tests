@@ -129,6 +129,8 @@ test "every goal can be chosen" {
   expect chosen == settable_goals.map(goal => goal_wording.demand(goal))
 }
 
+expect settable_goals.all(goal => Choice.of(goal).goal() == goal)
+
 test "there are one to three goals, and the focus follows them" {
   tab = start_setting("Four-count")
   expect tab.is_focused("Goal 1") and not tab.is_visible("Remove goal 1")

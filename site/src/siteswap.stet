@@ -98,6 +98,13 @@ pub fn Siteswap.pattern(self) -> Pattern fails Fault {
   pattern
 }
 
+// The same throws under free play's ceiling.
+pub fn unrestricted(pattern: Pattern) -> Pattern {
+  claim result.landings == pattern.landings and result.ceiling == min(pattern.beats, 6)
+
+  Pattern.of(pattern.landings, min(pattern.beats, max_height)) else panic("a throw is over a 6")
+}
+
 // Two throws that land at the same place in the loop.
 fn collision_in(landings: [Slot]) -> (Slot, Slot)? {
   spec size = landings.size

@@ -1,3 +1,4 @@
+import ./classics { Classic }
 import ./notation { of_pattern }
 
 fn selfs(adas: [u8], bos: [u8]) -> Siteswap {
@@ -26,4 +27,10 @@ test "of several faults, the first is given" {
 test "a collision may be with a repeat, or across the end of the loop" {
   expect selfs([3, 3, 4], [3, 3, 3]).pattern() fails :collision(4, 6, :ada_right)
   expect selfs([3, 3, 3, 3], [3, 3, 3, 4]).pattern() fails :collision(1, 7, :bo_left)
+}
+
+test "a lowered ceiling goes back up to the one that the siteswap is read with" {
+  free = each(Classic.all).unrestricted()
+  lowered = free.lowered_to(free.highest_throw()) else panic("its own throws don't fit")
+  expect unrestricted(lowered) == free
 }
