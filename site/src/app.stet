@@ -8,6 +8,7 @@ import widgets/tooltips
 import ./act_screen { ActScreen }
 import ./acts { program }
 import ./dropped { Dropped }
+import ./editor { Editor }
 import ./free_play { FreePlay }
 import ./help { Help }
 import ./keys
@@ -26,10 +27,10 @@ view Frame(children: view()) {
     <header>
       <p class="marquee"><img src="/club.svg" alt=""/>"Steal My Clubs"</p>
       <nav>
-        <button class="ghost" on.click={@shows_playbill = true}>
+        <button id="acts" class="ghost" on.click={@shows_playbill = true}>
           <Icon name={icons.ticket}/>"Acts"
         </button>
-        <a class="button ghost" href="/?pattern={free_play.default_pattern}">
+        <a class="button ghost" href="/?pattern={free_play.default_pattern}" on.click={editor.close()}>
           <Icon name={icons.shuffle}/>"Free play"
         </a>
         <button
@@ -43,6 +44,7 @@ view Frame(children: view()) {
       </nav>
     </header>
     children()
+    <Editor/>
     if @shows_playbill { <Playbill on.close={@shows_playbill = false}/> }
     if @shows_help { <Help on.close={@shows_help = false}/> }
     <dialog.ConfirmDialog/>
@@ -56,7 +58,7 @@ view Show(act: Text = "", pattern: Text = "") at "/" in Frame {
   // This isn't live, or solving an act would whisk it away.
   var opening_act = progress.first_unsolved() else 0
   live index = program.find_where(candidate => candidate.id == act) else @opening_act
-  live query = router.shown_url().cut('#').0.cut('?').1 else ""
+  live query = puzzle_screen.shown_query
 
   if puzzle_link.is_meant(@query) {
     <PuzzleScreen key={@query} query={@query}/>

@@ -5,10 +5,17 @@ import ./acts { max_stars, program }
 import ./applause { Stars }
 import ./dealer { Level }
 import ./dealing { DealButtons }
+import ./editor
 import ./progress
 import ./your_puzzles { YourPuzzles }
 
 pub view Playbill(on.close) {
+  // The link may be to the very screen that the editor covers, and so change no address.
+  fn follow_link() {
+    editor.close()
+    on.close()
+  }
+
   <dialog.Dialog class="playbill" aria-label="Tonight’s acts" on.close={on.close()}>
     <header class="dialog-title">
       <h2>"Tonight’s acts"</h2>
@@ -20,7 +27,7 @@ pub view Playbill(on.close) {
     <ol>
       for index, act in program {
         <li>
-          <a href="/?act={act.id}" on.click={on.close()}>
+          <a href="/?act={act.id}" on.click={follow_link()}>
             <strong>{act.title}</strong>
             <small>"Act {index + 1} · par {act.par}"</small>
             <Stars count={progress.stars(act)}/>
@@ -35,6 +42,6 @@ pub view Playbill(on.close) {
       </hgroup>
       <div class="levels"><DealButtons levels={Level.all} on.dealt={on.close()}/></div>
     </section>
-    <YourPuzzles on.open={on.close()}/>
+    <YourPuzzles on.open={follow_link()} on.edit={on.close(); editor.open(value)}/>
   </dialog.Dialog>
 }

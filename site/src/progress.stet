@@ -3,6 +3,7 @@ import json { Json }
 import storage
 import ./acts { Act, program, stars_for }
 import ./puzzle_link { Link, id_of }
+import ./revision { Revision }
 import ./shelf { Entry, Shelf }
 import ./solver { Swap }
 
@@ -57,5 +58,7 @@ pub fn keep_puzzle(link: Link, par: Int, route: [Swap], is_swap: Bool, is_won: B
     it.keep_route(id, route, is_won)
   })
 }
+
+pub fn revise_puzzle(revision: Revision) { @shelf.change(it => revision.apply(edit it)) }
 
 pub fn remove_puzzle(id: Str) { @shelf.change(it => it.remove(id)) }

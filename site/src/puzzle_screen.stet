@@ -9,25 +9,44 @@ import ./dropped { Dropped }
 import ./goals { are_met }
 import ./progress
 import ./puzzle { Puzzle, Title, Verdict }
-import ./puzzle_link { Link }
+import ./puzzle_link { Link, id_of }
 import ./puzzle_wording
+import ./revision { Revision }
 import ./sharing { CopyLink }
 import ./theater { Rehearsal }
 
 const refusal = "That puzzle can’t be played."
 
-// The puzzle that was last set or dealt, which needs no second search.
+// The puzzle that was last set, dealt or edited, which needs no second search.
 var fresh: Puzzle? = none
+
+// Saving an edit can change a puzzle's swaps and not its address, so each one opens it anew.
+var revisions = 0
+
+pub live shown_query = router.shown_url().cut('#').0.cut('?').1 else ""
 
 pub fn open(puzzle: Puzzle, title: Title) {
   @fresh = puzzle
   router.push(Link { draft: puzzle.draft, title }.address())
 }
 
+pub fn open_revised(revision: Revision) {
+  @fresh = revision.after
+  @revisions += 1
+
+  // Back mustn't lead to this puzzle's old link, since opening that would bring back its old title.
+  ids = [id_of(revision.before), id_of(revision.after.draft)]
+  if puzzle_link.read(@shown_query) is :accepted(shown) and ids.has(id_of(shown.draft)) {
+    router.replace(revision.link().address())
+  } else {
+    router.push(revision.link().address())
+  }
+}
+
 // This has to be keyed by its query.
 pub view PuzzleScreen(query: Str) {
   match puzzle_link.read(query) {
-    :accepted(link) => <Opening link={link}/>
+    :accepted(link) => <Opening key={@revisions} link={link}/>
     :refused(flaw) => <Dropped message={refusal} reason={puzzle_wording.describe_flaw(flaw)}/>
   }
 }

@@ -51,6 +51,7 @@ pub view PuzzleForm(
   offer: view(Puzzle, Title),
   on.accept: (Puzzle, Title),
   on.cancel,
+  is_editor: Bool = false,
 ) {
   var choices = initial.draft.goals.map(goal => Choice.of(goal))
   var ceiling = initial.draft.start.ceiling
@@ -94,7 +95,7 @@ pub view PuzzleForm(
     Window.focus("goal-{min(index + 1, @choices.size)}")
   }
 
-  <Rehearsal pattern={@draft.start}>
+  <Rehearsal pattern={@draft.start} is_editor={is_editor}>
     <hgroup>
       <h1>{heading}</h1>
       <p>"From {notation.of_pattern(@pattern)}"</p>

@@ -1,6 +1,7 @@
 // The layout round a pattern that's being played with.
 import ./attempt { Attempt }
 import ./board { Board }
+import ./editor
 import ./journeys { Journeys }
 import ./keys
 import ./pattern { Pattern }
@@ -15,10 +16,15 @@ pub view Theater(
   tools: view(),
   children: view(),
   is_locked: Bool = false,
+  is_editor: Bool = false,
 ) {
+  live is_covered = editor.is_open and not is_editor
+
   task open_the_show { playback.rewind() }
 
   task obey_keys {
+    run while not @is_covered
+
     loop {
       match await keys.next() {
         :let_go => @attempt.let_go()
@@ -30,6 +36,7 @@ pub view Theater(
     }
   }
 
+  if @is_covered { return }
   <main class="theater">
     <div class="side">
       <section class="brief panel">brief()</section>
@@ -43,7 +50,7 @@ pub view Theater(
 }
 
 // A pattern that's juggled but can't be played with. The children are the brief.
-pub view Rehearsal(pattern: Pattern, children: view()) {
+pub view Rehearsal(pattern: Pattern, children: view(), is_editor: Bool = false) {
   var attempt = Attempt(pattern)
 
   task follow_pattern {
@@ -52,7 +59,7 @@ pub view Rehearsal(pattern: Pattern, children: view()) {
     @attempt = Attempt(pattern)
   }
 
-  <Theater attempt={edit @attempt} is_locked={true}>
+  <Theater attempt={edit @attempt} is_locked={true} is_editor={is_editor}>
     view brief() { children() }
   </Theater>
 }

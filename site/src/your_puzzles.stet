@@ -6,11 +6,11 @@ import ./applause { Stars }
 import ./goal_wording
 import ./notation
 import ./progress
-import ./puzzle_link
+import ./puzzle_link { Link }
 import ./puzzle_wording
 import ./shelf { Entry }
 
-pub view YourPuzzles(on.open) {
+pub view YourPuzzles(on.open, on.edit: Link) {
   live latest_first =
     progress.puzzles.map((id, entry) => (id, entry)).sorted_by(((_, entry)) => -entry.turn)
 
@@ -23,13 +23,13 @@ pub view YourPuzzles(on.open) {
   } else {
     <ul class="puzzles">
       for (id, entry) in @latest_first key id {
-        <Row id={id} entry={entry} on.open={on.open()}/>
+        <Row id={id} entry={entry} on.open={on.open()} on.edit={on.edit(value)}/>
       }
     </ul>
   }
 }
 
-view Row(id: Str, entry: Entry, on.open) {
+view Row(id: Str, entry: Entry, on.open, on.edit: Link) {
   :accepted(link) = puzzle_link.read(entry.query) else return
   (title, start) = (puzzle_wording.heading(link.title), link.draft.start)
 
@@ -40,6 +40,7 @@ view Row(id: Str, entry: Entry, on.open) {
       <small>{link.draft.goals.map(goal => goal_wording.demand(goal)).join(" · ")}</small>
       <small>"Par {entry.par} · ceiling {start.ceiling} · {notation.of_pattern(start)}"</small>
     </a>
+    <button class="ghost small" aria-label="Edit {title}" on.click={on.edit(link)}>"Edit"</button>
     <button class="ghost icon" aria-label="Remove {title}" on.click={ask_to_remove(id, title)}>
       <Icon name={icons.trash}/>
     </button>

@@ -1,0 +1,163 @@
+import test_tabs { BrowserTab, css, open_tab, role, wait }
+import ./playing {
+  charted, copy_link, finish_search, listed, open_puzzle, score, swap, visit_puzzle, win_zoe,
+}
+
+with test_tabs
+
+const three_count = "/?puzzle=3p-3-3-3p-3-3_3p-3-3-3p-3-3&goals=gold-tours_ruby-home"
+const zeo = "{three_count}&title=Zeo&ceiling=6"
+const zoe = "{three_count}&title=Zo%C3%AB&ceiling=6"
+const title = "Title (optional)"
+
+fn four_count(goals: Str, ceiling: Int) -> Text {
+  "/?puzzle=3p-3-3-3_3p-3-3-3&goals={goals}&ceiling={ceiling}"
+}
+
+// Rows count from 1.
+fn edit_row(tab: BrowserTab, row: Int) {
+  tab.click("Acts")
+  tab.click(css(".puzzles li:nth-child({row}) button", text: "Edit"))
+  finish_search()
+}
+
+fn answer(tab: BrowserTab) -> Text {
+  finish_search()
+  tab.texts(css(".verdict")).join("")
+}
+
+fn add_ruby_home(tab: BrowserTab) {
+  tab.click("Add a goal")
+  tab.type("Goal 2", "Kept with its owner")
+  tab.type("Goal 2: Club", "Ruby")
+}
+
+fn heading(tab: BrowserTab) -> Text { tab.texts(css("h1")).join(" and ") }
+
+fn saved(tab: BrowserTab) -> List<(Text, Text?)> {
+  tab.stored_keys(:local).map(key => (key, tab.stored(:local, key)))
+}
+
+fn won_zeo() -> BrowserTab {
+  tab = open_puzzle(zeo)
+  win_zoe(tab)
+  tab
+}
+
+test "mending a title keeps the win, and a reload and Copy link have the new one" {
+  tab = won_zeo()
+  edit_row(tab, 1)
+  expect tab.texts(css(".choice small"))
+    == ["Send the gold club through all four hands", "Keep the ruby club with Bo"]
+  expect tab.value("Ceiling") == "6" and tab.value(title) == "Zeo" and answer(tab) == "Par is 3."
+  expect charted(tab) == "3p 3 3 3p 3 3 | 3p 3 3 3p 3 3" and tab.count(css(".board[inert]")) == 1
+  expect tab.texts(css(".actions button")) == ["Save", "Cancel"]
+  expect heading(tab) == "Edit a puzzle" and tab.title() == "Edit a puzzle · Steal My Clubs"
+  tab.type(title, "Zoë")
+  tab.click("Save")
+  for _ in 0..2 {
+    expect heading(tab) == "Zoë" and tab.title() == "Zoë · Steal My Clubs"
+    expect tab.count(css(".applause")) == 1 and score(tab) == "3 swaps · par 3 · your best 3"
+    expect listed(tab) == ["Zoë, Par 3, 3 stars"] and copy_link(tab) == zoe
+    tab.reload()
+    finish_search()
+  }
+}
+
+test "a dealt puzzle that's named keeps its swap and its place" {
+  tab = open_tab("/")
+  var starts = List<Text>()
+  for _ in 0..2 {
+    tab.click("Acts")
+    tab.click("Deal Easy")
+    finish_search()
+    starts.push(charted(tab))
+    swap(tab, "Ada, beat 2", "Bo, beat 2")
+  }
+
+  edit_row(tab, 2)
+  expect tab.value(title) == ""
+  tab.type(title, "Tuesday")
+  tab.click("Save")
+  expect heading(tab) == "Tuesday" and score(tab) == "1 swap · par 2"
+  tab.click("Undo")
+  for _ in 0..2 {
+    expect charted(tab) == starts[0] and score(tab) == "0 swaps · par 2"
+    expect listed(tab) == ["Untitled puzzle, Par 2, 0 stars", "Tuesday, Par 2, 0 stars"]
+    tab.reload()
+    finish_search()
+  }
+}
+
+test "the ceiling can go back up and a goal be added, and a friend gets the edited puzzle" {
+  tab = open_puzzle(four_count("gold-passed", 3))
+  swap(tab, "Ada, beat 2", "Bo, beat 2")
+  tab.click("Undo")
+  edit_row(tab, 1)
+  expect tab.texts(css("label option")) == ["3", "4"] and answer(tab) == "Par is 3."
+  tab.type("Ceiling", "4")
+  expect answer(tab) == "Par is 2."
+  add_ruby_home(tab)
+  expect answer(tab) == "Par is 3."
+  tab.click("Save")
+  link = copy_link(tab)
+  expect link == four_count("gold-passed_ruby-home", 4) and tab.address() == link
+  expect listed(tab) == ["Untitled puzzle, Par 3, 0 stars"]
+  for player in [tab, open_puzzle(link, browser: "friend")] {
+    expect charted(player) == "3p 3 3 3 | 3p 3 3 3" and score(player) == "0 swaps · par 3"
+    expect player.texts(css(".goal strong"))
+      == ["Make every throw of the gold club a pass", "Keep the ruby club with Bo"]
+  }
+}
+
+fn expect_no_save(tab: BrowserTab) {
+  expect tab.texts(css(".actions button")) == ["Cancel"]
+  tab.press_in(title, "enter")
+  expect heading(tab) == "Edit a puzzle"
+}
+
+test "Save isn't offered without a par, or with a long title" {
+  tab = open_puzzle(four_count("gold-passed_ruby-home", 4))
+  swap(tab, "Ada, beat 2", "Bo, beat 2")
+  tab.click("Undo")
+  before = saved(tab)
+  edit_row(tab, 1)
+  tab.type("Ceiling", "3")
+  expect_no_save(tab)
+  expect answer(tab) == "There’s no way in 4 swaps or fewer."
+  expect_no_save(tab)
+
+  tab.type("Ceiling", "4")
+  tab.click("Remove goal 2")
+  tab.type("Goal 1", "Through all four hands")
+  expect answer(tab) == "The pattern already meets all the goals."
+  expect_no_save(tab)
+
+  tab.type("Goal 1", "Passed on every throw")
+  add_ruby_home(tab)
+  tab.type(title, "x".repeat(41))
+  expect answer(tab) == "Par is 3." and tab.is_visible("A title can have 40 characters at most.")
+  expect_no_save(tab)
+  tab.click("Cancel")
+  expect saved(tab) == before and listed(tab) == ["Untitled puzzle, Par 3, 0 stars"]
+}
+
+test "neither Cancel nor a reload saves an edit, and the act is back with its swap" {
+  tab = won_zeo()
+  tab.visit("/?act=hot-potato")
+  swap(tab, "Ada, beat 1", "Bo, beat 1")
+  before = saved(tab)
+  always(
+    () => saved(tab) == before,
+    () => {
+      for is_canceled in [true, false] {
+        edit_row(tab, 1)
+        expect tab.value(title) == "Zeo"
+        tab.type(title, "Zoë")
+        if is_canceled { tab.click("Cancel") } else { tab.reload() }
+        expect heading(tab) == "Hot potato" and score(tab) == "1 swap · par 2"
+        expect listed(tab) == ["Zeo, Par 3, 3 stars"]
+      }
+    },
+  )
+}
