@@ -1,4 +1,5 @@
-import test_tabs { BrowserTab, css, open_tab, role, wait }
+import test_tabs { BrowserTab, css, open_tab }
+import ./free_play
 import ./playing {
   charted, copy_link, finish_search, listed, open_puzzle, score, swap, visit_puzzle, win_zoe,
 }
@@ -160,4 +161,155 @@ test "neither Cancel nor a reload saves an edit, and the act is back with its sw
       }
     },
   )
+}
+
+fn type_and_cancel(tab: BrowserTab) {
+  edit_row(tab, 1)
+  expect heading(tab) == "Edit a puzzle" and tab.count(css("main")) == 1
+  tab.type(title, "Zoë")
+  tab.press_in("Cancel", "ctrl+z")
+  tab.click("Cancel")
+}
+
+test "Cancel leaves an act, a puzzle or free play as it was, down to Undo and Redo" {
+  set_time_limit(120s)
+  tab = won_zeo()
+
+  // The first of these is an act that one swap wins, after which / would open the next.
+  visit_puzzle(tab, each("/", "/?pattern=3p333_3p333", four_count("gold-passed", 4)))
+  start = charted(tab)
+  for beat in [1, 2] { swap(tab, "Ada, beat {beat}", "Bo, beat {beat}") }
+  furthest = charted(tab)
+  tab.press("ctrl+z")
+  before = (heading(tab), charted(tab), score(tab), tab.address(), tab.title(), saved(tab))
+  type_and_cancel(tab)
+  expect (heading(tab), charted(tab), score(tab), tab.address(), tab.title(), saved(tab)) == before
+  tab.press("ctrl+shift+z")
+  expect charted(tab) == furthest
+  for _ in 0..2 { tab.press("ctrl+z") }
+  expect charted(tab) == start
+}
+
+test "Cancel also returns to a puzzle that's half set, or to a refused link" {
+  tab = won_zeo()
+  is_setting = each(true, false)
+  tab.visit(if is_setting { "/?pattern=3p333_3p333" } else { "/?puzzle=nonsense" })
+  if is_setting {
+    tab.click("Set a puzzle")
+    add_ruby_home(tab)
+    finish_search()
+  }
+
+  before = (tab.texts(css("h1, .choice small, .verdict")), charted(tab))
+  type_and_cancel(tab)
+  expect (tab.texts(css("h1, .choice small, .verdict")), charted(tab)) == before
+}
+
+test "Cancel neither takes another tab's swaps nor brings back an old title" {
+  (first, second) = (won_zeo(), open_puzzle(zoe))
+  second.click("Undo")
+  before = (charted(first), saved(first))
+  type_and_cancel(first)
+  expect (charted(first), saved(first)) == before and listed(first) == ["Zoë, Par 3, 3 stars"]
+}
+
+test "going to a screen ends the edit, even if it's the one that was covered" {
+  set_time_limit(120s)
+  tab = won_zeo()
+  (address, link, expected) = each(
+    ("/?act=hot-potato", "a[href$='hot-potato']", "Hot potato"),
+    ("/?pattern={free_play.default_pattern}", "nav a", "Free play"),
+    (zeo, ".puzzles a", "Zeo"),
+    ("/?act=hot-potato", ".levels button:first-child", "Untitled puzzle"),
+    ("/?act=hot-potato", "", "Zeo"),
+  )
+  visit_puzzle(tab, address)
+  edit_row(tab, 1)
+  tab.type(title, "Zoë")
+  if link is not "" | "nav a" { tab.click("Acts") }
+  if link == "" { tab.back() } else { tab.click(css(link)) }
+  finish_search()
+  expect heading(tab) == expected and listed(tab) == ["Zeo, Par 3, 3 stars"]
+}
+
+test "Edit on another row starts the form again" {
+  tab = won_zeo()
+  visit_puzzle(tab, four_count("ruby-stolen-2_gold-reaches-bo-left", 4))
+  swap(tab, "Ada, beat 2", "Bo, beat 2")
+  edit_row(tab, 2)
+  tab.type(title, "Zoë")
+  edit_row(tab, 1)
+  expect tab.value(title) == "" and charted(tab) == "3p 3 3 3 | 3p 3 3 3"
+  expect tab.is_focused("Goal 1")
+  tab.click("Save")
+  expect copy_link(tab) == four_count("ruby-stolen-2_gold-reaches-bo-left", 4)
+}
+
+test "Back after Save doesn't bring back the old title" {
+  tab = open_tab("/?act=hot-potato")
+  visit_puzzle(tab, zeo)
+  win_zoe(tab)
+  edit_row(tab, 1)
+  tab.type(title, "Zoë")
+  tab.click("Save")
+  tab.back()
+  finish_search()
+  expect heading(tab) == "Hot potato" and listed(tab) == ["Zoë, Par 3, 3 stars"]
+}
+
+test "an edit's swaps are on the chart, even if its link was already open" {
+  tab = open_puzzle(four_count("gold-passed", 3))
+  swap(tab, "Ada, beat 2", "Bo, beat 2")
+  visit_puzzle(tab, four_count("gold-passed", 4))
+  edit_row(tab, 1)
+  tab.type("Ceiling", "4")
+  finish_search()
+  tab.click("Save")
+  expect score(tab) == "1 swap · par 2" and listed(tab) == ["Untitled puzzle, Par 2, 0 stars"]
+}
+
+test "Save goes by what other tabs have done since the form opened" {
+  (editing, other) = (won_zeo(), open_puzzle(zeo))
+  is_removed = each(true, false)
+  edit_row(editing, 1)
+  editing.type(title, "Zoë")
+  other.click("Undo")
+  if is_removed {
+    for button in ["Acts", "Remove Zeo", "Remove", "Close"] { other.click(button) }
+  }
+
+  editing.click("Save")
+  expect score(editing)
+    == if is_removed { "0 swaps · par 3" } else { "2 swaps · par 3 · your best 3" }
+  expect listed(other) == ["Zoë, Par 3, {if is_removed { 0 } else { 3 }} stars"]
+}
+
+test "a tab that has the old puzzle open doesn't bring its row back" {
+  (other, editing) = (won_zeo(), open_puzzle(zeo))
+  edit_row(editing, 1)
+  editing.type("Ceiling", "5")
+  finish_search()
+  editing.click("Save")
+  expect score(other) == "0 swaps · par 3" and score(editing) == "3 swaps · par 3 · your best 3"
+  expect listed(other) == ["Zeo, Par 3, 3 stars"]
+}
+
+test "the keyboard can edit, save and cancel" {
+  tab = won_zeo()
+  tab.press_in("Acts", "enter")
+  tab.press_in("Edit Zeo", "enter")
+  expect tab.is_focused("Goal 1")
+  finish_search()
+  tab.type(title, "Zoë")
+  if each(true, false) {
+    tab.press("enter")
+    expect heading(tab) == "Zoë"
+  } else {
+    for key in ["tab", "tab", "enter"] { tab.press(key) }
+    expect heading(tab) == "Zeo"
+  }
+
+  expect tab.is_focused("Acts")
+  tab.press("ctrl+z")
+  expect score(tab) == "2 swaps · par 3 · your best 3"
 }
