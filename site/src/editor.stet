@@ -5,6 +5,7 @@ import ./progress
 import ./puzzle { Puzzle, Title }
 import ./puzzle_link { Link }
 import ./puzzle_screen
+import ./puzzle_wording
 import ./revision { Revision }
 import ./setter { PuzzleForm }
 
@@ -51,6 +52,12 @@ view EditForm(link: Link) {
     on.accept={save(value.0, value.1)}
     on.cancel={leave()}
   >
-    view offer(_, _) { <button class="primary">"Save"</button> }
+    view offer(after, title) {
+      costs = progress.costs_of(Revision { before: copy link.draft, after, title })
+      <div id="costs" class="costs">
+        for index, cost in costs key index { <p>{puzzle_wording.describe_cost(cost)}</p> }
+      </div>
+      <button class="primary" aria-describedby="costs">"Save"</button>
+    }
   </PuzzleForm>
 }

@@ -313,3 +313,56 @@ test "the keyboard can edit, save and cancel" {
   tab.press("ctrl+z")
   expect score(tab) == "2 swaps · par 3 · your best 3"
 }
+
+fn costs(tab: BrowserTab) -> List<Text> {
+  finish_search()
+  tab.texts(css(".costs p"))
+}
+
+fn fewer_stars(left: Int) -> Text {
+  "This changes what it takes to win, so your stars would go from 3 to {left}."
+}
+
+test "the form says what a lower ceiling costs, and Save costs just that" {
+  tab = won_zeo()
+  edit_row(tab, 1)
+  expect costs(tab) == []
+  tab.click("Remove goal 1")
+  tab.type("Goal 1", "Number of circuits")
+  tab.type("Goal 1: Circuits", "4 circuits")
+  expect costs(tab) == [fewer_stars(0)]
+  tab.type("Ceiling", "3")
+  expect costs(tab)
+    == [fewer_stars(0), "Your swap number 2 goes over this ceiling, so you’d keep 1 of 3."]
+  tab.click("Save")
+  expect score(tab).starts_with("1 swap") and not score(tab).contains("best")
+  expect charted(tab) == "3 3 3 3p 3 3 | 3 3 3 3p 3 3"
+}
+
+test "a best that's kept earns its stars by the new par" {
+  tab = open_puzzle(four_count("gold-passed", 3))
+  for beat in 2..=4 { swap(tab, "Ada, beat {beat}", "Bo, beat {beat}") }
+  tab.click("Start over")
+  edit_row(tab, 1)
+  tab.type("Ceiling", "4")
+  expect costs(tab) == [fewer_stars(2)]
+  tab.click("Save")
+  expect score(tab) == "0 swaps · par 2 · your best 3"
+  expect listed(tab) == ["Untitled puzzle, Par 2, 2 stars"]
+}
+
+test "an edit that makes one row the same as another says so, and joins them in its own place" {
+  tab = open_puzzle("{four_count("gold-passed", 4)}&title=High")
+  for beat in 2..=3 { swap(tab, "Ada, beat {beat}", "Bo, beat {beat}") }
+  visit_puzzle(tab, zeo)
+  win_zoe(tab)
+  visit_puzzle(tab, "{four_count("gold-passed", 3)}&title=Low")
+  for beat in 2..=4 { swap(tab, "Ada, beat {beat}", "Bo, beat {beat}") }
+  edit_row(tab, 3)
+  tab.type("Ceiling", "3")
+  expect costs(tab)
+    == ["You already have this puzzle as “Low”. Saving makes them one row, with that one’s swaps."]
+  tab.click("Save")
+  expect heading(tab) == "High" and score(tab) == "3 swaps · par 3 · your best 3"
+  expect listed(tab) == ["Zeo, Par 3, 3 stars", "High, Par 3, 3 stars"]
+}

@@ -3,7 +3,7 @@ import json { Json }
 import storage
 import ./acts { Act, program, stars_for }
 import ./puzzle_link { Link, id_of }
-import ./revision { Revision }
+import ./revision { Cost, Revision }
 import ./shelf { Entry, Shelf }
 import ./solver { Swap }
 
@@ -58,6 +58,8 @@ pub fn keep_puzzle(link: Link, par: Int, route: [Swap], is_swap: Bool, is_won: B
     it.keep_route(id, route, is_won)
   })
 }
+
+pub fn costs_of(revision: Revision) -> List<Cost> { revision.costs(@shelf.value) }
 
 pub fn revise_puzzle(revision: Revision) { @shelf.change(it => revision.apply(edit it)) }
 

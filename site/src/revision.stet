@@ -20,6 +20,35 @@ pub fn Revision.apply(self, edit shelf: Shelf) {
   shelf.replace(id, new_id, Entry { ..@carry_over(entry), query, par: @after.par })
 }
 
+// What the player is told before saving.
+pub type Cost =
+  | joins_rows(other: Title, takes_its_swaps: Bool)
+  | fewer_stars(had: Int, left: Int)
+  | fewer_swaps(had: Size, left: Size)
+
+pub fn Revision.costs(self, shelf: Shelf) -> List<Cost> {
+  (id, new_id) = (id_of(@before), id_of(@after.draft))
+  had = shelf.entries.get(id) else return []
+  var trial = shelf
+  @apply(edit trial)
+  left = trial.entries.get(new_id) else panic("the edit wasn't listed")
+
+  var costs = List<Cost>(), takes_its_swaps = false
+  if id != new_id
+    and shelf.entries.get(new_id) is some(twin)
+    and puzzle_link.read(twin.query) is :accepted(link) {
+    takes_its_swaps = not twin.route.is_empty()
+    costs.push(:joins_rows(link.title, takes_its_swaps))
+  }
+
+  if left.stars() < had.stars() { costs.push(:fewer_stars(had.stars(), left.stars())) }
+  if left.route.size < had.route.size and not takes_its_swaps {
+    costs.push(:fewer_swaps(had.route.size, left.route.size))
+  }
+
+  costs
+}
+
 // Keeps as much of the best and the swaps as is true of the edited puzzle.
 fn Revision.carry_over(self, entry: Entry) -> Entry {
   attempt = Attempt.resumed(@after.draft.start, entry.route)

@@ -1,11 +1,14 @@
 // What's kept of the puzzles that the player has made a swap in.
 import json { Json }
+import ./acts { stars_for }
 import ./solver { Swap }
 
 // `query` is the link that was last opened or saved, which has the title. The puzzle with the highest `turn`
 // is the one that was last swapped in.
 pub data Entry { query: Text, par: Int, turn: Int, best: Int? = none, route: List<Swap> = [] }
 Entry is Json
+
+pub fn Entry.stars(self) -> Int { @best.map(swaps => stars_for(swaps, @par)) else 0 }
 
 // The keys are puzzles' ids.
 pub data Shelf { entries: Map<Text, Entry> = Map() }

@@ -1,7 +1,6 @@
 // The list of puzzles that the player has made a swap in.
 import icons { Icon }
 import widgets/dialog
-import ./acts { stars_for }
 import ./applause { Stars }
 import ./goal_wording
 import ./notation
@@ -36,7 +35,7 @@ view Row(id: Str, entry: Entry, on.open, on.edit: Link) {
   <li>
     <a href={link.address()} on.click={on.open()}>
       <strong><bdi>{title}</bdi></strong>
-      <Stars count={entry.best.map(swaps => stars_for(swaps, entry.par)) else 0}/>
+      <Stars count={entry.stars()}/>
       <small>{link.draft.goals.map(goal => goal_wording.demand(goal)).join(" · ")}</small>
       <small>"Par {entry.par} · ceiling {start.ceiling} · {notation.of_pattern(start)}"</small>
     </a>
