@@ -30,7 +30,11 @@ view Frame(children: view()) {
         <button id="acts" class="ghost" on.click={@shows_playbill = true}>
           <Icon name={icons.ticket}/>"Acts"
         </button>
-        <a class="button ghost" href="/?pattern={free_play.default_pattern}" on.click={editor.close()}>
+        <a
+          class="button ghost"
+          href="/?pattern={free_play.default_pattern}"
+          on.click={editor.close()}
+        >
           <Icon name={icons.shuffle}/>"Free play"
         </a>
         <button

@@ -1,5 +1,5 @@
 import test_tabs { BrowserTab, css, open_tab }
-import ./playing { charted, finish_search, open_puzzle, swap, win_zoe, zoe }
+import ./playing { charted, finish_search, open_puzzle, swap, visit_puzzle, win_zoe, zoe }
 
 with test_tabs
 
@@ -167,10 +167,29 @@ test "setting, playing and listing a puzzle fit the window, even with the widest
   expect_inside(tab, ".confirm", "button")
 }
 
-test "the help explains setting and dealing" {
+test "the editor fits the window, even when it quotes the widest title" {
+  set_time_limit(120s)
+  tab = open_tab("/")
+  tab.resize(each(340, 1000), 700)
+  tab.click("Pause")
+  for (ceiling, title) in [(4, "W".repeat(40)), (3, "Low")] {
+    visit_puzzle(tab, "/?puzzle=3p333_3p333&goals=gold-passed&title={title}&ceiling={ceiling}")
+    swap(tab, "Ada, beat 2", "Bo, beat 2")
+  }
+
+  tab.click("Acts")
+  tab.click("Edit Low")
+  tab.type("Ceiling", "4")
+  finish_search()
+  expect tab.count(css(".costs p")) == 1
+  expect_inside(tab, ".brief", "button, select, input, p")
+}
+
+test "the help explains setting, dealing and editing" {
   tab = open_tab("/")
   tab.click("How to play")
-  expect tab.texts(css(".help strong"))[4..] == ["Set a puzzle.", "Deal a puzzle."]
+  expect tab.texts(css(".help strong"))[4..]
+    == ["Set a puzzle.", "Deal a puzzle.", "Edit a puzzle."]
 }
 
 test "random use of a puzzle or the setter breaks nothing" {
@@ -180,6 +199,17 @@ test "random use of a puzzle or the setter breaks nothing" {
   tab.set_frame_rate(4)
   tab.click("Pause")
   if is_setting { tab.click("Set a puzzle") } else { win_zoe(tab) }
+  tab.run_random_steps(60)
+}
+
+test "random use of the editor breaks nothing" {
+  set_time_limit(120s)
+  tab = open_puzzle(zoe)
+  tab.set_frame_rate(4)
+  tab.click("Pause")
+  win_zoe(tab)
+  tab.click("Acts")
+  tab.click("Edit Zoë & Bo: 100% #1?")
   tab.run_random_steps(60)
 }
 

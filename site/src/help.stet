@@ -42,6 +42,12 @@ pub view Help(on.close) {
       "Acts deals new ones: Easy, Medium or Hard, with a par of 2, 3 or 4. Any puzzle that you’ve "
       "made a swap in is kept there under Your puzzles, with stars of its own, until you remove it."
     </p>
+    <p>
+      <strong>"Edit a puzzle. "</strong>
+      "Edit, on its row of Your puzzles, changes its title, goals or ceiling, but not its pattern. "
+      "Nothing changes until you press Save. A new title keeps your stars and swaps, and the form "
+      "says first if other goals or another ceiling would cost you any."
+    </p>
     <shortcuts.Sheet commands={keys.commands}/>
   </dialog.Dialog>
 }

@@ -42,6 +42,12 @@ pub view Playbill(on.close) {
       </hgroup>
       <div class="levels"><DealButtons levels={Level.all} on.dealt={on.close()}/></div>
     </section>
-    <YourPuzzles on.open={follow_link()} on.edit={on.close(); editor.open(value)}/>
+    <YourPuzzles
+      on.open={follow_link()}
+      on.edit={
+        on.close()
+        editor.open(value)
+      }
+    />
   </dialog.Dialog>
 }

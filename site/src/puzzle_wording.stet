@@ -34,9 +34,10 @@ pub fn describe_flaw(flaw: Flaw) -> Text {
 
 pub fn describe_cost(cost: Cost) -> Text {
   match cost {
-    :joins_rows(other, takes_its_swaps) =>
-      "You already have this puzzle as “{heading(other)}”. Saving makes them one row"
-        + if takes_its_swaps { ", with that one’s swaps." } else { "." }
+    :joins_rows(
+      other, takes_its_swaps,
+    ) => "You already have this puzzle as “{heading(other)}”. Saving makes them one row"
+      + if takes_its_swaps { ", with that one’s swaps." } else { "." }
     :fewer_stars(had, left) =>
       "This changes what it takes to win, so your stars would go from {had} to {left}."
     :fewer_swaps(had, left) =>

@@ -35,8 +35,8 @@ pub fn Revision.costs(self, shelf: Shelf) -> List<Cost> {
 
   var costs = List<Cost>(), takes_its_swaps = false
   if id != new_id
-    and shelf.entries.get(new_id) is some(twin)
-    and puzzle_link.read(twin.query) is :accepted(link) {
+      and shelf.entries.get(new_id) is some(twin)
+      and puzzle_link.read(twin.query) is :accepted(link) {
     takes_its_swaps = not twin.route.is_empty()
     costs.push(:joins_rows(link.title, takes_its_swaps))
   }

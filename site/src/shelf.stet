@@ -3,8 +3,8 @@ import json { Json }
 import ./acts { stars_for }
 import ./solver { Swap }
 
-// `query` is the link that was last opened or saved, which has the title. The puzzle with the highest `turn`
-// is the one that was last swapped in.
+// `query` is the link that was last opened or saved, which has the title. The puzzle with the
+// highest `turn` is the one that was last swapped in.
 pub data Entry { query: Text, par: Int, turn: Int, best: Int? = none, route: List<Swap> = [] }
 Entry is Json
 

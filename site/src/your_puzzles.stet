@@ -39,10 +39,12 @@ view Row(id: Str, entry: Entry, on.open, on.edit: Link) {
       <small>{link.draft.goals.map(goal => goal_wording.demand(goal)).join(" · ")}</small>
       <small>"Par {entry.par} · ceiling {start.ceiling} · {notation.of_pattern(start)}"</small>
     </a>
-    <button class="ghost small" aria-label="Edit {title}" on.click={on.edit(link)}>"Edit"</button>
-    <button class="ghost icon" aria-label="Remove {title}" on.click={ask_to_remove(id, title)}>
-      <Icon name={icons.trash}/>
-    </button>
+    <div class="buttons">
+      <button class="ghost" aria-label="Edit {title}" on.click={on.edit(link)}>"Edit"</button>
+      <button class="ghost icon" aria-label="Remove {title}" on.click={ask_to_remove(id, title)}>
+        <Icon name={icons.trash}/>
+      </button>
+    </div>
   </li>
 }
 
