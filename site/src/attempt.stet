@@ -3,7 +3,7 @@ import extra/undo
 import ./circuits { share_circuit, swap_splits_or_joins }
 import ./hands { Slot }
 import ./pattern { Pattern, Refusal, can_swap }
-import ./solver { Swap }
+import ./solver { Swap, one_swap_further, pattern_after }
 
 // The route is the swaps that led here from the start.
 type Position { pattern: Pattern, route: List<Swap> = [] }
@@ -36,8 +36,19 @@ pub fn Attempt.new(start: Pattern) -> Attempt {
 // Makes a saved route's swaps again, so that each can be undone. The route may have been saved for
 // another pattern, so this stops at the first swap that can't be made.
 pub fn Attempt.resumed(start: Pattern, route: [Swap]) -> Attempt {
+  claim pattern_after(start, result.route()) == result.pattern()
+  claim result.swaps() <= route.size and result.route() == route[..result.swaps()]
+  claim if route.get(result.swaps()) is some((a, b)) {
+    max(a, b) >= result.pattern().size() or not can_swap(result.pattern(), a, b)
+  }
+
   var attempt = Attempt(start)
-  for (a, b) in route {
+  for made, (a, b) in route {
+    invariant attempt.route() == route[..made]
+      and pattern_after(start, route[..made]) == attempt.pattern()
+    invariant attempt.pattern().size() == start.size()
+
+    proof one_swap_further(start, route, made)
     if max(a, b) >= start.size() { break }
     attempt.swap(a, b) catch _ { break }
   }

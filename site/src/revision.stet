@@ -1,15 +1,49 @@
 // An edit to a listed puzzle, and what becomes of that puzzle's best and swaps.
 import ./attempt { Attempt }
-import ./goals { are_met }
+import ./endless { catches_in, leads_a_circuit, turn_after }
+import ./goals { Goal, are_met }
+import ./hands { Juggler, Slot }
+import ./pattern { Pattern }
 import ./puzzle { Draft, Puzzle, Title }
 import ./puzzle_link { Link, id_of }
-import ./shelf { Entry, Shelf }
+import ./shelf { Entry, Shelf, is_no_worse }
+import ./solver { Swap, wins, wins_where_it_ends }
+
+part proofs/revision
 
 pub data Revision { before: Draft, after: Puzzle, title: Title }
 
 pub fn Revision.link(self) -> Link { Link { draft: @after.draft, title: @title } }
 
 pub fn Revision.apply(self, edit shelf: Shelf) {
+  spec from = id_of(@before)
+  spec to = id_of(@after.draft)
+  spec row = old shelf.entries.get(from)
+  spec twin = old shelf.entries.get(to)
+
+  // The edited puzzle takes the row's place, and no other puzzle is touched.
+  claim shelf.entries.get(to) is some(saved)
+    and saved.query == @link().query()
+    and saved.par == @after.par
+    and if row is some(listed) { saved.turn == listed.turn }
+  claim from == to or not shelf.entries.has(from)
+  claim every other: Text {
+    other == from or other == to or shelf.entries.get(other) == old shelf.entries.get(other)
+  }
+
+  // Touching up costs nothing, and nor does making it easier cost the best.
+  claim if row is some(listed) and shelf.entries.get(to) is some(saved) {
+    (from != to or (saved.best == listed.best and saved.route == listed.route))
+      and (not is_no_harder(@after.draft, @before) or is_no_worse(saved.best, listed.best))
+  }
+
+  // No edit makes up a score, or beats par.
+  claim if is_earned(row?.best, @before) and is_earned(twin?.best, @after.draft) {
+    shelf.entries.get(to) is some(saved)
+      and is_earned(saved.best, @after.draft)
+      and (saved.best else @after.par) >= @after.par
+  }
+
   (id, new_id, query) = (id_of(@before), id_of(@after.draft), @link().query())
 
   // Another tab may have removed the row, which is no reason to lose the edit.
@@ -51,7 +85,13 @@ pub fn Revision.costs(self, shelf: Shelf) -> List<Cost> {
 
 // Keeps as much of the best and the swaps as is true of the edited puzzle.
 fn Revision.carry_over(self, entry: Entry) -> Entry {
+  claim if is_earned(entry.best, @before) { is_earned(result.best, @after.draft) }
+  claim if is_no_harder(@after.draft, @before) { is_no_worse(result.best, entry.best) }
+  claim result.turn == entry.turn
+
   attempt = Attempt.resumed(@after.draft.start, entry.route)
+  proof easier_keeps_a_best(@before, @after.draft, entry.best)
+  proof wins_where_it_ends(@after.draft.start, @after.draft.goals, attempt.route())
   var best = if is_no_harder(@after.draft, @before) { entry.best } else { none }
   if are_met(@after.draft.goals, attempt.pattern()) {
     best = min(attempt.swaps(), best else attempt.swaps())
@@ -65,4 +105,13 @@ fn is_no_harder(after: Draft, before: Draft) -> Bool {
   after.start.landings == before.start.landings
     and after.start.ceiling >= before.start.ceiling
     and after.goals.all(goal => before.goals.has(goal))
+}
+
+// Whether the puzzle can really be won in that many swaps.
+spec fn is_earned(best: Int?, draft: Draft) -> Bool {
+  if best is some(swaps) {
+    any route: List<Swap> {
+      route.size == swaps and wins(draft.start, draft.goals, route)
+    }
+  }
 }

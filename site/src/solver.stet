@@ -15,6 +15,41 @@ pub spec fn wins(pattern: Pattern, goals: [Goal], route: [Swap]) -> Bool {
   wins(swapped, goals, route[1..])
 }
 
+// Where these swaps lead, if they can be made one after another.
+pub spec fn pattern_after(pattern: Pattern, route: [Swap]) -> Pattern? {
+  decreases route.size
+
+  (a, b) = route.first() else return pattern
+  if a >= pattern.size() or b >= pattern.size() { return none }
+  swapped = pattern.swapped(a, b) catch _ { return none }
+  pattern_after(swapped, route[1..])
+}
+
+pub proof fn wins_where_it_ends(start: Pattern, goals: [Goal], route: [Swap]) {
+  decreases route.size
+  claim wins(start, goals, route)
+    == (pattern_after(start, route) is some(end) and are_met(goals, end))
+
+  if route.first() is some((a, b))
+      and max(a, b) < start.size()
+      and start.swapped(a, b) returns next {
+    wins_where_it_ends(next, goals, route[1..])
+  }
+}
+
+pub proof fn one_swap_further(start: Pattern, route: [Swap], made: Size) {
+  require made < route.size
+  decreases made
+  claim if pattern_after(start, route[..made]) is some(reached) {
+    pattern_after(start, route[..made + 1]) == pattern_after(reached, route[made..made + 1])
+  }
+
+  spec (a, b) = route[0]
+  if made > 0 and max(a, b) < start.size() and start.swapped(a, b) returns next {
+    one_swap_further(next, route[1..], made - 1)
+  }
+}
+
 // Whether no run of that many swaps or fewer wins.
 pub spec fn takes_more_than(pattern: Pattern, goals: [Goal], swaps: Int) -> Bool {
   every route: List<Swap> { route.size > swaps or not wins(pattern, goals, route) }
