@@ -1,8 +1,8 @@
 // An edit to a listed puzzle, and what becomes of that puzzle's best and swaps.
 import ./attempt { Attempt }
-import ./endless { catches_in, leads_a_circuit, turn_after }
+import ./endless { leads_a_circuit, turn_after }
 import ./goals { Goal, are_met }
-import ./hands { Juggler, Slot }
+import ./hands { Slot }
 import ./pattern { Pattern }
 import ./puzzle { Draft, Puzzle, Title }
 import ./puzzle_link { Link, id_of }

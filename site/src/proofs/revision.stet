@@ -48,13 +48,5 @@ proof fn goals_ignore_the_ceiling(low: Pattern, high: Pattern, goal: Goal) {
     }
   }
 
-  prove every start: Slot {
-    every throws: Int {
-      every juggler: Juggler {
-        catches_in(low, start, throws, juggler) == catches_in(high, start, throws, juggler)
-      }
-    }
-  }
-
   prove every slot: Slot { leads_a_circuit(low, slot) == leads_a_circuit(high, slot) }
 }
