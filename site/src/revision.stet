@@ -20,6 +20,9 @@ pub fn Revision.apply(self, edit shelf: Shelf) {
   spec to = id_of(@after.draft)
   spec row = old shelf.entries.get(from)
   spec twin = old shelf.entries.get(to)
+  spec is_easier = @before.start.landings == @after.draft.start.landings
+    and @before.start.ceiling <= @after.draft.start.ceiling
+    and not any goal in @after.draft.goals { not @before.goals.has(goal) }
 
   // The edited puzzle takes the row's place, and no other puzzle is touched.
   claim shelf.entries.get(to) is some(saved)
@@ -34,7 +37,7 @@ pub fn Revision.apply(self, edit shelf: Shelf) {
   // Touching up costs nothing, and nor does making it easier cost the best.
   claim if row is some(listed) and shelf.entries.get(to) is some(saved) {
     (from != to or (saved.best == listed.best and saved.route == listed.route))
-      and (not is_no_harder(@after.draft, @before) or is_no_worse(saved.best, listed.best))
+      and (not is_easier or is_no_worse(saved.best, listed.best))
   }
 
   // No edit makes up a score, or beats par.
