@@ -2,7 +2,7 @@
 
 A juggling puzzle. Ada and Bo repeat a passing pattern, which is shown on a stage and as a looping chart. Pick two throws on the chart, and they exchange where and when they land. That splits one circuit of clubs or joins two, and reroutes every catch after it.
 
-Sixteen acts set goals, such as sending the gold club through all four hands. Par earns three stars, up to two swaps more earns two, and anything longer earns one. Undo and hints cost nothing. Free play starts from a classic pattern or a siteswap that you write, and copies a link to what you make. You can set a puzzle from it to send to a friend, have a new one dealt, and edit any that you've played. The ? button explains the chart and lists the keys.
+Sixteen acts set goals, such as sending the gold club through all four hands. Par earns three stars, up to two swaps more earns two, and anything longer earns one. Undo and hints cost nothing. Free play starts from a classic pattern or a siteswap that you write, and copies a link to what you make. You can set a puzzle from it to send to a friend, have a new one dealt, and edit any that's in your list. The ? button explains the chart and lists the keys.
 
 It's written in Stet, whose pages are experimental, and it has only been tried in Chromium.
 
@@ -70,7 +70,8 @@ Nothing that's saved changes until Save, which is offered only for choices that 
 - If the edit makes it the same puzzle as another row, the two become one, in the edited row's place and under its title. That has the better best, and the other row's swaps if it has any.
 - The form says beforehand if Save would cost stars or swaps, or join two rows.
 - If the row has gone meanwhile, as in another tab, Save lists the puzzle first, and brings back nothing that was forgotten.
-- Links from before an edit still open the puzzle as it was, and so bring back its old title. Saving from the puzzle's own screen takes that screen's place in the history, so that Back doesn't.
+- A link from before an edit still opens the puzzle as it was. So after a change of title alone, it brings back the old one. Saving from the puzzle's own screen takes that screen's place in the history, so that one Back doesn't do that.
+- A tab that has the old goals or ceiling open goes back to its start, as if the puzzle had been removed.
 
 **Dealing.** Acts deals an Easy, Medium or Hard puzzle, with a par of exactly 2, 3 or 4. It starts from a classic under any ceiling that a setter could choose, and has no title. It has two or three goals, at least one of which names gold or ruby, and it's never the same as an act or a listed puzzle. It never asks to get gold into Ada's right hand or ruby into Bo's, where they set off, though a setter or a link may. A puzzle's applause deals another at the same par, or Easy after a par of 1. Closing Acts, or leaving the applause, calls off a deal.
 
@@ -116,6 +117,7 @@ These are proved for every pattern:
 - The search behind pars and hints returns swaps that win, and no shorter run does. If it returns none, no run within its limit wins.
 - Every puzzle that's accepted, whether it was set, linked or dealt, can be won in exactly its par and in no fewer swaps, and that par is from 1 to 4. Any other is refused for the first of its three reasons that's true. Reading its pattern, ceiling and goals from a link or the form is only tested.
 - Opening, playing or removing a puzzle changes only what's saved under its own id. A swap puts it first, its best is the fewest swaps that it has been won in, and removing it leaves nothing. That different puzzles have different ids is only tested, and so is telling the list of each swap and win.
+- Saving an edit puts the edited puzzle's link and par in that row's place, and touches no other puzzle, unless it's one that the edit has become. If the id is the same, so are the best and the swaps. Removing goals or raising the ceiling never worsens the best. If the bests before an edit were numbers of swaps that win their puzzles, so is the one after it, which therefore never beats par. Which swaps outlast a change of goals or ceiling is only tested.
 
 The proofs stop at those values. No claim says what the page draws or says, or that a button calls the right function. These are only tested:
 
@@ -128,14 +130,15 @@ The proofs stop at those values. No claim says what the page draws or says, or t
 - **The acts' pars, and the hints.** Each par can be reached, and trying every shorter run of swaps finds none that wins. Following the hints wins every act, and a deal of each level, in par.
 - **Puzzles' links.** Drawn puzzles with drawn titles read back exactly, and are refused if they're cut short anywhere. Each refusal is tested on examples.
 - **Setting, listing and dealing,** on the page: every goal can be chosen, an overtaken search never answers, and several tabs share one list. Acts' saved stars and swaps still open, and a puzzle leaves them alone. That a deal starts from a classic, and that deals vary, are tested on fixed seeds.
+- **Editing,** on the page: the form is filled in, nothing is saved before Save, and a reload and Copy link give what was saved. So are Cancel from each kind of screen, the keyboard, other tabs' changes meanwhile, and the warnings of what Save would cost. The swaps that an edit keeps are compared with the plain model, between each two of six puzzles.
 - **Each club's place** at each beat, against a throw-by-throw simulation, and its color, its motion and the laps of its journey.
 - **Reading siteswaps and links.** The form is compared with a plain statement of it, with any two marks put anywhere in three siteswaps. The whole reading is compared with a plain model, on every siteswap of one or two throws each up to a height of 7, on drawn longer ones, and on drawn patterns with one throw changed to every height from -12 to 12. The words of each refusal, and that it leaves the chart alone, are tested on examples.
-- **What covers what,** in Chromium at several widths: the applause and the scene, the names and the discs, and the longest loop in its field. So are a 3's peak and the heads, and a puzzle's controls on a phone.
+- **What covers what,** in Chromium at several widths: the applause and the scene, the names and the discs, and the longest loop in its field. So are a 3's peak and the heads, and the controls of a puzzle and its editor on a phone.
 - **`/index.html`,** against `/`, with seven queries.
 
 A few things are checked as the page runs, and would panic if they failed: that a picked throw is on the chart, that there's a color for each circuit, and that each throw has a club and each club a throw.
 
-The dealer draws until a puzzle passes its checks: the level's par, two or three goals, one that names a prize, and an id that no act or listed puzzle has. It's proved that no deal skips those checks, but not that the drawing ends.
+The dealer draws until a puzzle passes its checks: the level's par, two or three goals, one that names a prize, neither of the two that are never dealt, and an id that no act or listed puzzle has. It's proved that no deal skips those checks, but not that the drawing ends.
 
 ## The code
 
@@ -146,10 +149,10 @@ It's all in site/src. The proofs/ folder at the top has proofs that `stet prove`
 | Rules | hands, pattern, circuits, goals, clubs |
 | What they're proved against, and the lemmas | endless, proofs/ |
 | Acts and patterns | acts, classics, solver, attempt, siteswap, notation, siteswap_link |
-| Puzzles | puzzle, goal_kinds, puzzle_link, dealer, shelf |
+| Puzzles | puzzle, goal_kinds, puzzle_link, dealer, shelf, revision |
 | Geometry and words | point, chart_layout, motion, wording, goal_wording, puzzle_wording |
 | Shared state | playback, progress, keys, background |
-| Screens | app, act_screen, puzzle_screen, free_play, setter, challenge, theater, playbill, help, dropped |
+| Screens | app, act_screen, puzzle_screen, free_play, setter, editor, challenge, theater, playbill, help, dropped |
 | Their parts | board, chart, stage, performers, scenery, journeys, applause, your_puzzles, dealing, sharing |
 
 The page uses Stet's look, icons, dialogs, menus, toasts, tooltips, shortcuts and undo. It leaves out extra/zoomable, since the chart is laid out to fit a phone whole, and tabs, since the acts and free play are links with their own addresses. Your puzzles is a list of links like the acts, with nothing to sort or filter, so it isn't an extra/data_table. The setter's short lists are the browser's own selects, and not comboboxes.
