@@ -116,10 +116,22 @@ These are proved for every pattern:
 - Two rows of throws give exactly the pattern that they spell, repeated to fill the shortest loop, with the ceiling above and at most 8 clubs. Or else they're refused for the first of reasons 2 to 6 that applies, with true counts, throws and hand. That's measured against the definitions at the end of site/src/siteswap.stet. Turning text into those rows is only tested.
 - The search behind pars and hints returns swaps that win, and no shorter run does. If it returns none, no run within its limit wins.
 - Every puzzle that's accepted, whether it was set, linked or dealt, can be won in exactly its par and in no fewer swaps, and that par is from 1 to 4. Any other is refused for the first of its three reasons that's true. Reading its pattern, ceiling and goals from a link or the form is only tested.
-- Opening, playing or removing a puzzle changes only what's saved under its own id. A swap puts it first, its best is the fewest swaps that it has been won in, and removing it leaves nothing. That different puzzles have different ids is only tested, and so is telling the list of each swap and win.
-- Saving an edit puts the edited puzzle's link and par in that row's place, and touches no other puzzle, unless it's one that the edit has become. If the id is the same, so are the best and the swaps. Removing goals or raising the ceiling never worsens the best. If the bests before an edit were numbers of swaps that win their puzzles, so is the one after it, which therefore never beats par. Which swaps outlast a change of goals or ceiling is only tested.
 
-The proofs stop at those values. No claim says what the page draws or says, or that a button calls the right function. These are only tested:
+These are proved of Your puzzles:
+
+- Opening, playing or removing a puzzle changes no other puzzle's row. A swap puts it first, its best is the fewest swaps that it has been won in, and removing it leaves nothing.
+- Saving an edit puts the edited puzzle and its par in that row's place. No other row changes, unless the edit joins the two.
+- A new title, or the same goals in another order, keeps the best and the swaps.
+- An edit that only removes goals or raises the ceiling never worsens the best. It can still cost stars, since par may fall.
+- No edit makes up a best. If the saved bests were real wins, then the edited puzzle can really be won in its best, which never beats par.
+
+Those five leave some jobs that are only tested:
+
+- Telling whether two puzzles are the same, which all five rely on.
+- Writing the link that a row keeps, and telling the list of each swap and win.
+- After other goals or another ceiling: which swaps are kept, that they count as a win if they meet the goals, and what two joined rows keep.
+
+No claim says what the page draws or says, how many stars a score earns, or that a button calls the right function. So these are only tested too:
 
 - **The rings** on the chart, for every throw of each act's opening pattern and of three uneven ones. In two acts they're also read with the focus and the pointer on each throw, with and without a hint. The tests read whether the style sheets leave a ring visible, and not its color.
 - **Undo, Redo and Start over,** against a plain model of the game (site/src/plain.tests), on drawn runs of moves and on every run of five from a set of six.
@@ -138,7 +150,7 @@ The proofs stop at those values. No claim says what the page draws or says, or t
 
 A few things are checked as the page runs, and would panic if they failed: that a picked throw is on the chart, that there's a color for each circuit, and that each throw has a club and each club a throw.
 
-The dealer draws until a puzzle passes its checks: the level's par, two or three goals, one that names a prize, neither of the two that are never dealt, and an id that no act or listed puzzle has. It's proved that no deal skips those checks, but not that the drawing ends.
+It's proved that a deal has its level's par, and never asks to get gold into Ada's right hand or ruby into Bo's. The dealer also checks that it has two or three goals, names a prize, and isn't an act or a listed puzzle. It's proved that no deal skips those checks, but the checks themselves are only tested. Nor is it proved that the dealer always finds a puzzle.
 
 ## The code
 
