@@ -1,7 +1,8 @@
 import test_tabs { BrowserTab, css, open_tab }
 import ./free_play
 import ./playing {
-  charted, copy_link, finish_search, listed, open_puzzle, score, swap, visit_puzzle, win_zoe,
+  add_ruby_home, charted, copy_link, edit_row, finish_search, heading, listed, open_puzzle, score,
+  swap, visit_puzzle, win_zoe,
 }
 
 with test_tabs
@@ -15,25 +16,10 @@ fn four_count(goals: Str, ceiling: Int) -> Text {
   "/?puzzle=3p-3-3-3_3p-3-3-3&goals={goals}&ceiling={ceiling}"
 }
 
-// Rows count from 1.
-fn edit_row(tab: BrowserTab, row: Int) {
-  tab.click("Acts")
-  tab.click(css(".puzzles li:nth-child({row}) button", text: "Edit"))
-  finish_search()
-}
-
 fn answer(tab: BrowserTab) -> Text {
   finish_search()
   tab.texts(css(".verdict")).join("")
 }
-
-fn add_ruby_home(tab: BrowserTab) {
-  tab.click("Add a goal")
-  tab.type("Goal 2", "Kept with its owner")
-  tab.type("Goal 2: Club", "Ruby")
-}
-
-fn heading(tab: BrowserTab) -> Text { tab.texts(css("h1")).join(" and ") }
 
 fn saved(tab: BrowserTab) -> List<(Text, Text?)> {
   tab.stored_keys(:local).map(key => (key, tab.stored(:local, key)))

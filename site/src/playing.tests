@@ -113,3 +113,18 @@ pub fn listed(tab: BrowserTab) -> List<Text> {
   tab.click("Close")
   rows
 }
+
+// Rows count from 1.
+pub fn edit_row(tab: BrowserTab, row: Int) {
+  tab.click("Acts")
+  tab.click(css(".puzzles li:nth-child({row}) button", text: "Edit"))
+  finish_search()
+}
+
+pub fn add_ruby_home(tab: BrowserTab) {
+  tab.click("Add a goal")
+  tab.type("Goal 2", "Kept with its owner")
+  tab.type("Goal 2: Club", "Ruby")
+}
+
+pub fn heading(tab: BrowserTab) -> Text { tab.texts(css("h1")).join(" and ") }
