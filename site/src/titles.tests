@@ -1,5 +1,7 @@
 // A title that's saved in Edit outranks any link's.
+import random
 import test_tabs { BrowserTab, css, open_tab }
+import url
 import ./playing {
   add_ruby_home, charted, copy_link, edit_row, finish_search, heading, listed, open_puzzle, score,
   swap, visit_puzzle, win_zoe,
@@ -128,4 +130,88 @@ test "a row from before titles were saved keeps its stars and swaps, and takes a
   expect listed(tab) == ["Zoë, Par 3, 3 stars"]
   visit_puzzle(tab, zeo)
   expect score(tab) == "1 swap · par 3 · your best 3" and listed(tab) == ["Zeo, Par 3, 3 stars"]
+}
+
+type Step = open | reload | back_and_forward | swap | rename | set | remove
+
+// The rules for one puzzle's title. `row` is none while it isn't listed.
+type Titles { row: Text? = none, is_saved: Bool = false }
+
+// The title in the tab's address, which is none if that isn't a puzzle's.
+fn linked_title(tab: BrowserTab) -> Text? {
+  params = url.parse_query(tab.address().cut('?').1 else "")
+  if not params.any(param => param.name == "puzzle") { return none }
+  params.first_where(param => param.name == "title")?.value else ""
+}
+
+fn Titles.open(edit self, tab: BrowserTab) {
+  finish_search()
+  if @row is not none and not @is_saved and linked_title(tab) is some(title) { @row = title }
+}
+
+fn shown(title: Str) -> Text {
+  if title.is_empty() { "Untitled puzzle" } else { title }
+}
+
+fn Titles.expect_in(self, tab: BrowserTab) {
+  expect listed(tab).map(row => row.cut(',').0) == if @row is some(row) { [shown(row)] } else { [] }
+  linked = linked_title(tab) else return
+  title = if @is_saved and @row is some(saved) { saved } else { linked }
+  expect heading(tab) == shown(title) and tab.title() == "{shown(title)} · Steal My Clubs"
+  expect copy_link(tab).contains(if title.is_empty() { "title=" } else { "title={title}&" })
+    != title.is_empty()
+}
+
+test "whatever two tabs do, a saved title only changes by Edit, Remove or a titled Play it" {
+  set_time_limit(120s)
+  var rng = random.new(each(0..4)), titles = Titles {}
+  tabs = [open_puzzle(zeo), open_puzzle(zeo)]
+  for tab in tabs { visit_puzzle(tab, zeo.replace("Zeo", "Ann")) }
+
+  // Removing is the rarest, so that most steps are taken with a title saved.
+  var steps: List<Step> = [:remove, :swap]
+  for _ in 0..2 { steps.extend(Step.all.filter(step => step != :remove)) }
+  rng.shuffle(edit steps)
+  steps.insert(0, :swap)
+
+  for number, step in steps {
+    (tab, title) = (tabs[rng.below(2)], if rng.below(4) == 0 { "" } else { "T{number}" })
+    match step {
+      :open => {
+        goals = ["gold-tours_ruby-home", "ruby-home_gold-tours"][rng.below(2)]
+        tab.visit("/?puzzle=3p33_3p33&goals={goals}&title={title}&ceiling=6&from={number}")
+        titles.open(tab)
+      }
+      :reload => {
+        tab.reload()
+        titles.open(tab)
+      }
+      :back_and_forward => {
+        tab.back()
+        titles.open(tab)
+        titles.expect_in(tab)
+        tab.forward()
+        titles.open(tab)
+      }
+      :swap => {
+        swap(tab, "Ada, beat 2", "Bo, beat 2")
+        if titles.row is none { titles.row = linked_title(tab) }
+      }
+      :rename => if titles.row is not none {
+        rename(tab, title)
+        titles = Titles { row: title, is_saved: true }
+      }
+      :set => {
+        set_and_play(tab, title)
+        if titles.is_saved and not title.is_empty() { titles.row = title }
+        titles.open(tab)
+      }
+      :remove => if titles.row is not none {
+        remove(tab)
+        titles = Titles {}
+      }
+    }
+
+    for each_tab in tabs { titles.expect_in(each_tab) }
+  }
 }
