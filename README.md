@@ -55,7 +55,7 @@ The chart is locked while you set, so Cancel leaves it and Undo as they were. A 
 
 **Playing.** A puzzle plays as an act does, and Copy link gives it from its start. Its par is worked out whenever its link is opened, and the chart is locked until then. Searches run beside the show, hints included, and any move on the chart calls off a hint that's still being looked for.
 
-- Two puzzles are the same if they have the same whole loop, ceiling and goals, in any order. They share one best and one set of kept swaps, under the title last opened, even if that's no title.
+- Two puzzles are the same if they have the same whole loop, ceiling and goals, in any order. They share one best and one set of kept swaps, under the title last opened, even if that's no title, until one is saved in Edit.
 - "Your puzzles", in Acts, lists those that you've made a swap in, the latest first. Undo, Redo and Start over don't count as swaps. Each shows its goals, pattern and ceiling too, which tells untitled ones apart.
 - Removing one asks first, and then forgets its best and its swaps. If it's open in any tab, it goes back to its start.
 - Puzzles are scored apart from the acts, even one that copies an act, and add nothing to the 48 stars.
@@ -70,8 +70,14 @@ Nothing that's saved changes until Save, which is offered only for choices that 
 - If the edit makes it the same puzzle as another row, the two become one, in the edited row's place and under its title. That has the better best, and the other row's swaps if it has any.
 - The form says beforehand if Save would cost stars or swaps, or join two rows.
 - If the row has gone meanwhile, as in another tab, Save lists the puzzle first, and brings back nothing that was forgotten.
-- A link from before an edit still opens the puzzle as it was. So after a change of title alone, it brings back the old one. Saving from the puzzle's own screen takes that screen's place in the history, so that one Back doesn't do that.
+- A link from before a change of goals or ceiling still opens the puzzle as it was. Saving from the puzzle's own screen takes that screen's place in the history.
 - A tab that has the old goals or ceiling open goes back to its start, as if the puzzle had been removed.
+
+**Saved titles.** Save keeps the title in the form, even if it's empty or unchanged, and that outranks any link's. However the puzzle is then opened, in any tab of this browser, its row, its heading, the tab's title and Copy link have the saved title. The address stays as it was opened.
+
+- No link, reload, Back, Forward or swap changes a saved title.
+- It lasts until the puzzle is edited again or removed, or is set in free play with a title and played with Play it. Then that title is the saved one.
+- A puzzle that has never been edited takes the title last opened, even if it was set with one. So do rows from before titles were saved.
 
 **Dealing.** Acts deals an Easy, Medium or Hard puzzle, with a par of exactly 2, 3 or 4. It starts from a classic under any ceiling that a setter could choose, and has no title. It has two or three goals, at least one of which names gold or ruby, and it's never the same as an act or a listed puzzle. It never asks to get gold into Ada's right hand or ruby into Bo's, where they set off, though a setter or a link may. A puzzle's applause deals another at the same par, or Easy after a par of 1. Closing Acts, or leaving the applause, calls off a deal.
 

@@ -121,10 +121,11 @@ pub fn edit_row(tab: BrowserTab, row: Int) {
   finish_search()
 }
 
+// The club is chosen first, since gold can't both tour and stay home, and that search is slow.
 pub fn add_ruby_home(tab: BrowserTab) {
   tab.click("Add a goal")
-  tab.type("Goal 2", "Kept with its owner")
   tab.type("Goal 2: Club", "Ruby")
+  tab.type("Goal 2", "Kept with its owner")
 }
 
 pub fn heading(tab: BrowserTab) -> Text { tab.texts(css("h1")).join(" and ") }

@@ -19,7 +19,7 @@ live scores = storage.slot("steal-my-clubs.scores", Scores {})
 live routes = storage.slot("steal-my-clubs.routes", Routes {})
 
 // Puzzles are saved apart from the acts, so one that copies an act shares nothing with it.
-live shelf = storage.slot("steal-my-clubs.puzzles", Shelf {})
+live shelf = storage.slot("steal-my-clubs.puzzles", Shelf())
 
 pub live puzzles = @shelf.value.entries
 pub live total_stars = program.sum(act => stars(act))
@@ -43,7 +43,9 @@ pub fn keep_route(act: Act, swaps: [Swap]) {
 
 pub fn entry(link: Link) -> Entry? { @puzzles.get(id_of(link.draft)) }
 
-// A listed puzzle takes the title of the link that was last opened.
+pub fn titled(link: Link) -> Link { @shelf.value.titled(link) }
+
+// A listed puzzle takes the title of the link that was last opened, unless it has a saved one.
 pub fn open_puzzle(link: Link, par: Int) {
   if entry(link) is none { return }
   @shelf.change(it => it.note_opening(id_of(link.draft), link.query(), par))
@@ -57,6 +59,11 @@ pub fn keep_puzzle(link: Link, par: Int, route: [Swap], is_swap: Bool, is_won: B
     if is_swap { it.note_swap(id, link.query(), par) }
     it.keep_route(id, route, is_won)
   })
+}
+
+pub fn set_puzzle(link: Link) {
+  if entry(link) is none { return }
+  @shelf.change(it => it.note_setting(id_of(link.draft), link.title))
 }
 
 pub fn costs_of(revision: Revision) -> List<Cost> { revision.costs(@shelf.value) }

@@ -34,7 +34,7 @@ pub fn open_revised(revision: Revision) {
   @fresh = revision.after
   @revisions += 1
 
-  // Back mustn't lead to this puzzle's old link, since opening that would bring back its old title.
+  // Back shouldn't lead to the puzzle that was just edited, as it was before.
   ids = [id_of(revision.before), id_of(revision.after.draft)]
   if puzzle_link.read(@shown_query) is :accepted(shown) and ids.has(id_of(shown.draft)) {
     router.replace(revision.link().address())
@@ -46,7 +46,7 @@ pub fn open_revised(revision: Revision) {
 // This has to be keyed by its query.
 pub view PuzzleScreen(query: Str) {
   match puzzle_link.read(query) {
-    :accepted(link) => <Opening key={@revisions} link={link}/>
+    :accepted(link) => <Opening key={@revisions} link={progress.titled(link)}/>
     :refused(flaw) => <Dropped message={refusal} reason={puzzle_wording.describe_flaw(flaw)}/>
   }
 }

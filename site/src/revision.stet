@@ -27,6 +27,7 @@ pub fn Revision.apply(self, edit shelf: Shelf) {
   // The edited puzzle takes the row's place, and no other puzzle is touched.
   claim shelf.entries.get(to) is some(saved)
     and saved.query == @link().query()
+    and saved.saved_title == @title
     and saved.par == @after.par
     and if row is some(listed) { saved.turn == listed.turn }
   claim from == to or not shelf.entries.has(from)
@@ -51,6 +52,7 @@ pub fn Revision.apply(self, edit shelf: Shelf) {
 
   // Another tab may have removed the row, which is no reason to lose the edit.
   if not shelf.entries.has(id) { shelf.note_swap(id, query, @after.par) }
+  shelf.save_title(id, @title)
   if id == new_id { return shelf.note_opening(id, query, @after.par) }
 
   entry = shelf.entries.get(id) else panic("the row wasn't listed")
@@ -71,9 +73,7 @@ pub fn Revision.costs(self, shelf: Shelf) -> List<Cost> {
   left = trial.entries.get(new_id) else panic("the edit wasn't listed")
 
   var costs = List<Cost>(), takes_its_swaps = false
-  if id != new_id
-      and shelf.entries.get(new_id) is some(twin)
-      and puzzle_link.read(twin.query) is :accepted(link) {
+  if id != new_id and shelf.entries.get(new_id) is some(twin) and twin.link() is some(link) {
     takes_its_swaps = not twin.route.is_empty()
     costs.push(:joins_rows(link.title, takes_its_swaps))
   }
@@ -90,7 +90,7 @@ pub fn Revision.costs(self, shelf: Shelf) -> List<Cost> {
 fn Revision.carry_over(self, entry: Entry) -> Entry {
   claim if is_earned(entry.best, @before) { is_earned(result.best, @after.draft) }
   claim if is_no_harder(@after.draft, @before) { is_no_worse(result.best, entry.best) }
-  claim result.turn == entry.turn
+  claim result.turn == entry.turn and result.saved_title == entry.saved_title
 
   attempt = Attempt.resumed(@after.draft.start, entry.route)
   proof easier_keeps_a_best(@before, @after.draft, entry.best)

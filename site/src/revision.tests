@@ -18,8 +18,8 @@ fn four_count(ceiling: Int, goals: Goals) -> Puzzle {
 
 fn list(edit shelf: Shelf, puzzle: Puzzle, best: Int?, route: List<Swap>) {
   query = Link { draft: puzzle.draft, title: "Old" }.query()
-  turn = shelf.entries.size
-  shelf.entries[id_of(puzzle.draft)] = Entry { query, par: puzzle.par, turn, best, route }
+  (id, turn) = (id_of(puzzle.draft), shelf.entries.size)
+  shelf.replace(id, id, Entry { query, par: puzzle.par, turn, best, route, saved_title: "Old" })
 }
 
 // The only row that's left, which has to be the edited puzzle's.
@@ -29,11 +29,12 @@ fn save(take shelf: Shelf, before: Puzzle, after: Puzzle) -> Entry {
   expect shelf.entries.keys() == [id_of(after.draft)]
   entry = shelf.entries.values()[0]
   expect entry.par == after.par and puzzle_link.read(entry.query) == :accepted(revision.link())
+  expect entry.link() == revision.link()
   entry
 }
 
 fn kept(before: Puzzle, best: Int?, route: List<Swap>, after: Puzzle) -> (Int?, List<Swap>) {
-  var shelf = Shelf {}
+  var shelf = Shelf()
   list(edit shelf, before, best, route)
   entry = save(shelf, before, after)
   (entry.best, entry.route)
@@ -66,7 +67,7 @@ test "two rows for one puzzle become one, with the better best and the other's s
   (own_best, other_best, best) =
     each<(Int?, Int?, Int?)>((3, 2, 2), (3, 4, 3), (none, 4, 4), (3, none, 3), (none, none, none))
   has_swaps = each(true, false)
-  var shelf = Shelf {}
+  var shelf = Shelf()
   list(edit shelf, before, own_best, [(2, 3)])
   list(edit shelf, after, other_best, if has_swaps { [(2, 4)] } else { [] })
   entry = save(shelf, before, after)
@@ -75,7 +76,7 @@ test "two rows for one puzzle become one, with the better best and the other's s
 }
 
 test "a row that has gone is listed afresh" {
-  entry = save(Shelf {}, four_count(each(3, 4), [hot_gold]), four_count(4, [hot_gold]))
+  entry = save(Shelf(), four_count(each(3, 4), [hot_gold]), four_count(4, [hot_gold]))
   expect entry.best is none and entry.route.is_empty()
 }
 

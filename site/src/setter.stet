@@ -6,6 +6,7 @@ import ./goal_wording
 import ./goals { Goal, Prize }
 import ./notation
 import ./pattern { Pattern }
+import ./progress
 import ./puzzle { Draft, Goals, Puzzle, Title, Verdict, max_goals, title_of }
 import ./puzzle_link { Link }
 import ./puzzle_screen
@@ -30,10 +31,15 @@ fn Choice.of(goal: Goal) -> Choice {
 }
 
 pub view Setter(pattern: Pattern, on.cancel) {
+  fn play(puzzle: Puzzle, title: Title) {
+    progress.set_puzzle(Link { draft: puzzle.draft, title })
+    puzzle_screen.open(puzzle, title)
+  }
+
   <PuzzleForm
     heading="Set a puzzle"
     initial={Link { draft: Draft { start: pattern, goals: [:tours(:gold)] }, title: "" }}
-    on.accept={puzzle_screen.open(value.0, value.1)}
+    on.accept={play(value.0, value.1)}
     on.cancel={on.cancel()}
   >
     view offer(puzzle, title) {

@@ -1,18 +1,53 @@
 // What's kept of the puzzles that the player has made a swap in.
 import json { Json }
 import ./acts { stars_for }
+import ./puzzle { Title }
+import ./puzzle_link { Link, id_of }
 import ./solver { Swap }
 
-// `query` is the link that was last opened or saved, which has the title. The puzzle with the
-// highest `turn` is the one that was last swapped in.
-pub data Entry { query: Text, par: Int, turn: Int, best: Int? = none, route: List<Swap> = [] }
+// `query` is the link that was last opened or saved. Its title only counts until the puzzle is
+// edited, and so has a `saved_title`. The puzzle with the highest `turn` was last swapped in.
+pub data Entry {
+  query: Text,
+  par: Int,
+  turn: Int,
+  best: Int? = none,
+  route: List<Swap> = [],
+  saved_title: Title? = none,
+}
+
 Entry is Json
 
 pub fn Entry.stars(self) -> Int { @best.map(swaps => stars_for(swaps, @par)) else 0 }
 
+// The row's link, under the title that it's listed by.
+pub fn Entry.link(self) -> Link? {
+  claim if result is some(link) and @saved_title is some(title) { link.title == title }
+
+  :accepted(opened) = puzzle_link.read(@query) else return none
+  Link { ..opened, title: @saved_title else opened.title }
+}
+
 // The keys are puzzles' ids.
-pub data Shelf { entries: Map<Text, Entry> = Map() }
-Shelf is Json
+pub type Shelf { pub readonly entries: Map<Text, Entry> = Map() }
+  // Only editing, setting or removing a puzzle can change a saved title, or give a row one.
+  claim every method except [save_title, note_setting, replace, remove] {
+    every id: Text { @saved_title(id) == (old self).saved_title(id) }
+  }
+
+pub Shelf is Json
+
+pub fn Shelf.new() -> Shelf { Shelf {} }
+
+pub fn Shelf.saved_title(self, id: Str) -> Title? { @entries.get(id)?.saved_title }
+
+// A link as this player is to see it.
+pub fn Shelf.titled(self, link: Link) -> Link {
+  claim result.draft == link.draft
+  claim result.title == (@entries.get(id_of(link.draft))?.saved_title else link.title)
+
+  Link { ..link, title: @saved_title(id_of(link.draft)) else link.title }
+}
 
 spec fn differ_only_in(before: Shelf, after: Shelf, id: Str) -> Bool {
   every other: Text {
@@ -35,7 +70,7 @@ pub fn Shelf.note_swap(edit self, id: Str, query: Str, par: Int) {
   @entries.get_or_insert(id, Entry { query, par, turn }).turn = turn
 }
 
-// These two do nothing to a puzzle that isn't listed.
+// These four do nothing to a puzzle that isn't listed.
 pub fn Shelf.note_opening(edit self, id: Str, query: Str, par: Int) {
   claim differ_only_in(old self, self, id)
   claim @entries.get(id) == old @entries.get(id).map(before => Entry { ..before, query, par })
@@ -56,6 +91,28 @@ pub fn Shelf.keep_route(edit self, id: Str, route: [Swap], is_won: Bool) {
     entry.route = copy route
     if is_won { entry.best = min(route.size, entry.best else route.size) }
   }
+}
+
+pub fn Shelf.save_title(edit self, id: Str, title: Title) {
+  claim differ_only_in(old self, self, id)
+  claim @entries.get(id)
+    == old @entries.get(id).map(before => Entry { ..before, saved_title: title })
+
+  if edit @entries.get(id) is some(entry) { entry.saved_title = title }
+}
+
+// Setting a puzzle with a title replaces its saved one, but doesn't give it one.
+pub fn Shelf.note_setting(edit self, id: Str, title: Title) {
+  claim differ_only_in(old self, self, id)
+  claim @entries.get(id) == old @entries.get(id).map(before => {
+    if title == "" or before.saved_title is none {
+      before
+    } else {
+      Entry { ..before, saved_title: title }
+    }
+  })
+
+  if not title.is_empty() and @saved_title(id) is not none { @save_title(id, title) }
 }
 
 // Puts `edited` in a row's stead. If its puzzle has another row already, the two become one.

@@ -29,7 +29,7 @@ pub view YourPuzzles(on.open, on.edit: Link) {
 }
 
 view Row(id: Str, entry: Entry, on.open, on.edit: Link) {
-  :accepted(link) = puzzle_link.read(entry.query) else return
+  link = entry.link() else return
   (title, start) = (puzzle_wording.heading(link.title), link.draft.start)
 
   <li>
