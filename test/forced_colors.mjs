@@ -5,6 +5,11 @@ import { withTab } from "./chromium.mjs";
 
 const [markContrast, textContrast] = [3, 4.5];
 
+// All that the chart draws, but for its backdrop, the laps that fade out in its margins, and the
+// clubs that ride its lines, some of which are behind the throws.
+const riders = ".playhead circle";
+const everyMark = `.chart :is(path, circle, line, text, tspan):not(.casing, .echo *, ${riders})`;
+
 function expect(isMet, complaint) {
   if (isMet) return;
   console.error(complaint);
@@ -50,29 +55,36 @@ await withTab(async ({ send, run, waitFor, visit }) => {
       const element = document.querySelectorAll(selector)[index];
       element.style.visibility = visibility;
       for (const animation of document.getAnimations()) animation.finish();
-      const { x, y, width, height } = element.getBoundingClientRect(), margin = element.closest("svg") ? 3 : 0;
-      return { x: x - margin, y: y - margin, width: width + 2 * margin, height: height + 2 * margin, scale: 1 };
+      const box = element.getBoundingClientRect(), frame = (element.closest("svg") ?? element).getBoundingClientRect();
+      const [x, y] = [Math.max(box.left - 3, frame.left), Math.max(box.top - 3, frame.top)];
+      const [right, bottom] = [Math.min(box.right + 3, frame.right), Math.min(box.bottom + 3, frame.bottom)];
+      return { x, y, width: right - x, height: bottom - y, scale: 1 };
     }, selector, index, visibility);
     return (await send("Page.captureScreenshot", { clip, optimizeForSpeed: true })).data;
   }
 
   // Edges are blurred, so a mark is judged by the clearest fifth of the pixels that it paints.
-  async function expectSeen(scene, selector, wanted, least) {
-    const found = await count(selector);
-    expect(found === wanted, `${scene}: there are ${found} of ${selector}, and not ${wanted}`);
-    let worst = Infinity;
-    for (let index = 0; index < found; index++) {
+  async function expectSeen(scene, selector) {
+    const marks = await run(wanted => [...document.querySelectorAll(wanted)].map(mark => ({
+      name: `${mark.parentNode.classList[0] ?? ""} ${mark.classList[0] ?? mark.tagName}`.trim(),
+      isText: mark.textContent !== "",
+      isDrawn: getComputedStyle(mark).visibility === "visible",
+    })), selector);
+    expect(marks.some(mark => mark.isDrawn), `${scene}: there's no ${selector}`);
+
+    for (const [index, { name, isText, isDrawn }] of marks.entries()) {
+      if (!isDrawn) continue;
       const ratios = await run(differences, await picture(selector, index, "hidden"), await picture(selector, index));
-      worst = Math.min(worst, ratios[Math.floor(ratios.length / 5)] ?? 1);
+      const [ratio, least] = [ratios[Math.floor(ratios.length / 5)] ?? 1, isText ? textContrast : markContrast];
+      expect(ratio >= least, `${scene}: ${name} has a contrast of ${ratio.toFixed(1)}, and needs ${least}`);
     }
-    expect(worst >= least, `${scene}: ${selector} has a contrast of ${worst.toFixed(1)}, and needs ${least}`);
   }
 
   async function expectKey(scene) {
     const shades = [":not(.away, .now)", ".away:not(.now)", ".now"], pictures = [];
     for (const shade of shades) {
       const mark = `.shades .chip${shade}:first-child`;
-      await expectSeen(scene, mark, 1, markContrast);
+      await expectSeen(scene, mark);
       pictures.push(await picture(mark, 0));
 
       const looks = await run(selector => [...document.querySelectorAll(selector)].map(chip => {
@@ -98,10 +110,28 @@ await withTab(async ({ send, run, waitFor, visit }) => {
 
     await visit("/?act=hot-potato");
     await pick("Ada, beat 2");
-    await expectSeen(scheme, ".offered .throw .ring", 9, markContrast);
-    await expectSeen(scheme, ".beat tspan", 6, textContrast);
+    expect(await count(".offered .throw .ring") === 9, `${scheme}: Hot potato hasn't nine rings`);
+    await expectSeen(`${scheme}, a throw held`, everyMark);
+
+    await press(".tools button:first-child");
+    await waitFor(".hinted");
+    await expectSeen(`${scheme}, a hint`, ".hinted .throw .ring");
+
+    // This has all eight dyes.
+    await visit("/?pattern=4_4");
+    await expectSeen(`${scheme}, at rest`, everyMark);
+    await pick("Ada, beat 2");
+    await run(() => document.querySelector(`[aria-label="Bo, beat 2"]`).focus());
+    await waitFor(".preview");
+    await expectSeen(`${scheme}, a preview`, everyMark);
+
+    // In this pattern, no rider is behind another.
+    await visit("/?pattern=2_2");
+    await run(() => document.querySelectorAll(".repeats").forEach(disc => disc.style.display = "none"));
+    await expectSeen(scheme, riders);
 
     await visit("/?act=give-it-back");
     await expectKey(scheme);
+    await expectSeen(scheme, ".journey .chip");
   }
 });
