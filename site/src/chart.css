@@ -49,6 +49,31 @@ text { fill: var(--muted-foreground); font-size: 14px; text-anchor: middle; domi
 .corners { visibility: hidden; fill: none; stroke: #6cb8ff; stroke-width: 3.5; }
 .throw:focus-visible .corners { visibility: visible; }
 
+/* Forced colors change what's behind the chart and not what's drawn on it, so it takes the theme's
+   colors itself, and dims less. */
+@media (forced-colors: active) {
+  .chart { --panel: Canvas; --background: Canvas; --foreground: CanvasText; --muted-foreground: CanvasText; }
+  .beat rect { fill: CanvasText; }
+  .ring, .preview, .playhead :is(line, .gold, .ruby) { stroke: CanvasText; }
+  .ring { stroke-width: 2; }
+  .choosing .line:not(.lit) .ink { opacity: 0.85; }
+  .refused .disc { stroke-opacity: 0.85; }
+  .refused text { opacity: 0.7; }
+}
+
+/* The tent's dyes are too pale for a light theme, so these are deeper shades of them. */
+@media (forced-colors: active) and (prefers-color-scheme: light) {
+  .chart { --gold: #9c6500; --ruby: #cc1340; }
+  .dye-teal { --dye: #007672; }
+  .dye-blue { --dye: #1a5ad6; }
+  .dye-violet { --dye: #7637d6; }
+  .dye-green { --dye: #33770c; }
+  .dye-silver { --dye: #555d6e; }
+  .dye-orchid { --dye: #b3269a; }
+  .hinted:not(.picked, .refused) .ring { stroke: #00803c; }
+  .corners { stroke: #005fcc; }
+}
+
 @media (prefers-reduced-motion: reduce) {
   .line path { transition: none; }
 }

@@ -30,3 +30,14 @@ ol { display: flex; flex-wrap: wrap; gap: 0.3rem 0; margin: 0.4rem 0 0; padding:
 .facts { display: flex; margin: 0; padding-top: 0.75rem; border-top: 1px solid var(--border); }
 .facts div { display: block; flex: 1; text-align: center; }
 dd { margin: 0; font-size: 1.3rem; font-weight: 700; }
+
+/* Forced colors have no shades, so there the three marks are an outline, a block and a double oval. */
+@media (forced-colors: active) {
+  .chip { forced-color-adjust: none; margin-right: 0.2rem; padding-inline: 0.5rem; clip-path: none; background: Canvas; color: CanvasText; outline: 1px solid; outline-offset: -1px; }
+  .chip.away { background: CanvasText; color: Canvas; outline: none; }
+  .chip.now { background: Canvas; color: CanvasText; border-radius: 1rem; outline: 4px double; outline-offset: -3px; }
+
+  /* Gold's and ruby's are alike, so the key needs just one. */
+  .shades .chip + .chip { display: none; }
+  .shades .chip { width: 1.6rem; margin-right: 0.3rem; }
+}
