@@ -1,5 +1,5 @@
-import test_tabs { open_tab }
-import ./playing { open_puzzle, score, swap }
+import test_tabs { css }
+import ./playing { finish_search, open_puzzle, score, swap }
 
 with test_tabs
 
@@ -18,4 +18,31 @@ test "Undo can be pressed straight after Copy link" {
   tab.pointer_down()
   tab.pointer_up()
   expect score(tab) == "0 swaps · par 3"
+}
+
+type Place = puzzle | free_play | setter
+
+test "wherever a link is copied, the message is announced, in view, and covers and moves nothing" {
+  set_time_limit(120s)
+  (place, width) = (each(Place.puzzle, :free_play, :setter), each(340, 390, 700, 1000, 1280))
+  tab = open_puzzle(if place == :puzzle { zeo } else { "/?pattern=3p33_3p33" })
+  tab.resize(width, 800)
+  tab.click("Pause")
+
+  // A held throw has the longest commentary.
+  if place == :setter { tab.click("Set a puzzle") } else { tab.click("Ada, beat 6") }
+  finish_search()
+  tab.hover("Copy link")
+  controls = css(".app :is(a, button, input, select, textarea, .chart)")
+  before = tab.bounding_boxes(controls)
+
+  tab.click("Copy link")
+  announced = ":is([role=status], [aria-live])"
+  for box in tab.bounding_boxes(css("{announced}, {announced} *", text: "Link copied.")) {
+    expect 0.0 <= box.x and box.x + box.width <= F64(width)
+    expect 0.0 <= box.y and box.y + box.height <= 800.0
+    expect not before.any(control => control.overlaps(box))
+  }
+
+  expect tab.bounding_boxes(controls) == before
 }
