@@ -22,6 +22,7 @@ It's written in Stet, whose pages are experimental, and it has only been tried i
 - With a throw held, a ring means that the swap is legal. So a hint's green ring leaves a throw while it's refused, and the focus is marked by blue corners.
 - In a high-contrast theme, the chart takes the theme's colors, with deeper dyes on a light one, and hardly dims its lines. The journeys' three marks are then an outline, a block and a double oval. The stage stays as it is.
 - The applause has a row of its own at the top of the stage. The scene shrinks to make room, and the chart stays put.
+- "Link copied." takes the place of the line under the chart, or of par in the setting form, so it covers no control and moves nothing. It goes after 5 seconds, or sooner at a move or a change in the form. If the browser won't copy, the link is shown there instead, until such a move or change.
 - A 3 peaks above the jugglers' heads, and each higher throw peaks higher still, in view.
 - `/index.html` moves to `/` at once, and keeps its query.
 
@@ -175,4 +176,4 @@ It's all in site/src. The proofs/ folder at the top has proofs that `stet prove`
 | Screens | app, act_screen, puzzle_screen, free_play, setter, editor, challenge, theater, playbill, help, dropped |
 | Their parts | board, chart, stage, performers, scenery, journeys, applause, your_puzzles, dealing, sharing |
 
-The page uses Stet's look, icons, dialogs, menus, toasts, tooltips, shortcuts and undo. It leaves out extra/zoomable, since the chart is laid out to fit a phone whole, and tabs, since the acts and free play are links with their own addresses. Your puzzles is a list of links like the acts, with nothing to sort or filter, so it isn't an extra/data_table. The setter's short lists are the browser's own selects, and not comboboxes.
+The page uses Stet's look, icons, dialogs, menus, tooltips, shortcuts and undo. It leaves out toasts, which float over the page, since on a phone any place in the window may have a button or a throw. It also leaves out extra/zoomable, since the chart is laid out to fit a phone whole, and tabs, since the acts and free play are links with their own addresses. Your puzzles is a list of links like the acts, with nothing to sort or filter, so it isn't an extra/data_table. The setter's short lists are the browser's own selects, and not comboboxes.

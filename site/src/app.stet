@@ -3,7 +3,6 @@ import calls { CallError }
 import icons { Icon }
 import router
 import widgets/dialog
-import widgets/toasts
 import widgets/tooltips
 import ./act_screen { ActScreen }
 import ./acts { program }
@@ -52,7 +51,6 @@ view Frame(children: view()) {
     if @shows_playbill { <Playbill on.close={@shows_playbill = false}/> }
     if @shows_help { <Help on.close={@shows_help = false}/> }
     <dialog.ConfirmDialog/>
-    <toasts.ToastList/>
     <tooltips.Tooltips/>
   </div>
 }

@@ -11,7 +11,8 @@ footer {
 }
 
 /* There's always room for two lines, so the buttons stay put as the words change. */
-.commentary { flex: 1 1 20rem; display: flex; align-items: center; min-height: 2lh; margin: 0; }
+.words { position: relative; flex: 1 1 20rem; }
+.commentary { display: flex; align-items: center; min-height: 2lh; margin: 0; }
 .tools { display: flex; flex-wrap: wrap; justify-content: end; gap: 0.25rem; margin-inline-start: auto; }
 
 /* A puzzle has five tools, which just fit across a phone. */

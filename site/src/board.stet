@@ -3,22 +3,29 @@ import icons { Icon }
 import ./attempt { Attempt }
 import ./chart { Chart }
 import ./hands { Slot }
+import ./sharing { CopyNotice }
 import ./wording
 
 // The children go beside Undo.
 pub view Board(edit attempt: Attempt, is_locked: Bool, children: view()) {
   var pointed: Slot? = none
+  live commentary = wording.commentary(@attempt, @pointed)
+
+  task uncover_commentary {
+    restart on @commentary, @attempt.pattern()
+
+    sharing.dismiss()
+  }
 
   <section class="board panel" inert={is_locked}>
     <Chart attempt={@attempt} pointed={edit @pointed} on.pick={@attempt.pick(value)}/>
     <footer>
-      <p class="commentary" role="status">
-        if is_locked {
-          "The chart is locked for now."
-        } else {
-          "{wording.commentary(@attempt, @pointed)}"
-        }
-      </p>
+      <div class="words">
+        <p class="commentary" role="status">
+          if is_locked { "The chart is locked for now." } else { "{@commentary}" }
+        </p>
+        if not is_locked { <CopyNotice/> }
+      </div>
       <div class="tools">
         children()
         <button class="ghost" disabled={not @attempt.can_undo()} on.click={@attempt.undo()}>

@@ -11,7 +11,7 @@ import ./puzzle { Draft, Goals, Puzzle, Title, Verdict, max_goals, title_of }
 import ./puzzle_link { Link }
 import ./puzzle_screen
 import ./puzzle_wording
-import ./sharing { CopyLink }
+import ./sharing { CopyLink, CopyNotice }
 import ./siteswap { unrestricted }
 import ./theater { Rehearsal }
 
@@ -90,6 +90,12 @@ pub view PuzzleForm(
     @judged = (asked, await background.run(() => asked.judge()))
   }
 
+  task uncover_verdict {
+    restart on @draft, @text
+
+    sharing.dismiss()
+  }
+
   fn add_goal() {
     unused = Kind.all.first_where(kind => not @choices.any(choice => choice.kind == kind))
     @choices.push(Choice { kind: unused else panic("every kind is in use") })
@@ -145,13 +151,16 @@ pub view PuzzleForm(
           {puzzle_wording.describe_flaw(:long_title)}
         </small>
       }
-      <p class="verdict" role="status">
-        match @verdict {
-          none => { <span class="spinner"></span>{puzzle_wording.searching} }
-          some(:accepted(puzzle)) => <strong>"Par is {puzzle.par}."</strong>
-          some(:refused(objection)) => "{puzzle_wording.describe_objection(objection)}"
-        }
-      </p>
+      <div class="words">
+        <p class="verdict" role="status">
+          match @verdict {
+            none => { <span class="spinner"></span>{puzzle_wording.searching} }
+            some(:accepted(puzzle)) => <strong>"Par is {puzzle.par}."</strong>
+            some(:refused(objection)) => "{puzzle_wording.describe_objection(objection)}"
+          }
+        </p>
+        <CopyNotice/>
+      </div>
       <div class="actions">
         if @chosen is some((puzzle, title)) { offer(puzzle, title) }
         <button type="button" class="ghost cancel" on.click={on.cancel()}>"Cancel"</button>

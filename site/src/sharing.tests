@@ -1,4 +1,4 @@
-import test_tabs { css }
+import test_tabs { css, wait }
 import ./playing { finish_search, open_puzzle, score, swap }
 
 with test_tabs
@@ -38,11 +38,33 @@ test "wherever a link is copied, the message is announced, in view, and covers a
 
   tab.click("Copy link")
   announced = ":is([role=status], [aria-live])"
-  for box in tab.bounding_boxes(css("{announced}, {announced} *", text: "Link copied.")) {
+  for box in tab.bounding_boxes(css("{announced} *", text: "Link copied.")) {
     expect 0.0 <= box.x and box.x + box.width <= F64(width)
     expect 0.0 <= box.y and box.y + box.height <= 800.0
     expect not before.any(control => control.overlaps(box))
   }
 
   expect tab.bounding_boxes(controls) == before
+}
+
+test "the message goes after five seconds, or sooner if there's something else to say" {
+  tab = open_puzzle("/?pattern=3p33_3p33")
+  tab.click("Pause")
+  ending = each("time", "a pick", "another screen", "another goal")
+  if ending == "another goal" { tab.click("Set a puzzle") }
+  finish_search()
+  for _ in 0..2 {
+    tab.click("Copy link")
+    wait(4s)
+    expect tab.texts(css(".copy-notice")) == ["Link copied."]
+  }
+
+  match ending {
+    "time" => wait(1100ms)
+    "a pick" => tab.click("Ada, beat 1")
+    "another screen" => tab.click("Set a puzzle")
+    else => tab.type("Goal 1: Club", "Ruby")
+  }
+
+  expect not tab.is_visible("Link copied.")
 }
