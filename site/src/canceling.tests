@@ -1,6 +1,7 @@
 // Opening a form and canceling it loses nothing.
+import random
 import test_tabs { BrowserTab, css, role }
-import ./playing { charted, edit_row, open_puzzle, swap }
+import ./playing { charted, edit_row, finish_search, heading, open_puzzle, swap, visit_puzzle }
 
 with test_tabs
 
@@ -36,4 +37,64 @@ test "an act that's paused on beat 3 is still there after an edit is canceled" {
   edit_row(tab, 1)
   tab.click("Cancel")
   expect (playhead(tab) else "").starts_with("translate(443.3")
+}
+
+// All that the page shows and has saved. A show that's playing has no one beat.
+fn everything(tab: BrowserTab) -> List<Text?> {
+  finish_search()
+  [
+    tab.screen(),
+    tab.title(),
+    charted(tab),
+    tab.texts(css(".picked .throw")).join(""),
+    if tab.is_visible(role(:button, "Play")) { playhead(tab) } else { none },
+    tab.stored(:local, "steal-my-clubs.puzzles"),
+  ]
+}
+
+// Makes some moves on whatever is on screen, and then types in its field if it has one.
+fn fiddle(tab: BrowserTab, edit rng: random.Rng) {
+  is_form = tab.count(css(".setter")) == 1
+  for _ in 0..6 {
+    match rng.below(5) {
+      0 => tab.click(css(".controls button:first-child"))
+      1 | 2 => tab.click(role(:button, "Next beat"))
+      3 => if is_form { tab.type("Goal 1: Club", "Ruby") } else { tab.click("Ada, beat 2") }
+      else => if is_form { tab.type("Ceiling", "4") } else { tab.click("Bo, beat 2") }
+    }
+  }
+
+  text = "4p {rng.below(100)}".repeat(1 + rng.below(10))
+  if is_form { tab.type("Title (optional)", text) }
+  if tab.count(css("#siteswap")) == 1 { tab.type(field, text) }
+}
+
+fn list_two_puzzles() -> BrowserTab {
+  tab = open_puzzle(zeo)
+  swap(tab, "Ada, beat 1", "Bo, beat 1")
+  visit_puzzle(tab, "/?puzzle=3p333_3p333&goals=gold-passed&ceiling=3")
+  swap(tab, "Ada, beat 2", "Bo, beat 2")
+  tab
+}
+
+test "however forms are piled up and used, each Cancel brings back all that its form covered" {
+  set_time_limit(120s)
+  tab = list_two_puzzles()
+  visit_puzzle(tab, each("/?act=hot-potato", zeo, "/?pattern=3p333_3p333"))
+  var rng = random.new(each(0..3)), covered = List<List<Text?>>()
+
+  // These are rows to edit, and none is Set a puzzle.
+  var forms: List<Int?> = [1, 2, 1]
+  if heading(tab) == "Free play" { forms.insert(0, none) }
+  for form in forms {
+    fiddle(tab, edit rng)
+    covered.push(everything(tab))
+    if form is some(row) { edit_row(tab, row) } else { tab.click("Set a puzzle") }
+  }
+
+  for before in reverse covered {
+    fiddle(tab, edit rng)
+    tab.click("Cancel")
+    expect everything(tab) == before
+  }
 }
