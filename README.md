@@ -54,7 +54,7 @@ A refusal changes nothing on the chart, and gives just the first of these reason
 2. The pattern already meets all the goals.
 3. There's no way in 4 swaps or fewer.
 
-The chart is locked while you set, so Cancel leaves it and Undo as they were. A title has up to 40 characters, counted as a reader sees them, so a letter with its accents or a family emoji is one. Spaces at its ends are dropped.
+The chart is locked while you set. A title has up to 40 characters, counted as a reader sees them, so a letter with its accents or a family emoji is one. Spaces at its ends are dropped.
 
 **Playing.** A puzzle plays as an act does, and Copy link gives it from its start. Its par is worked out whenever its link is opened, and the chart is locked until then. Searches run beside the show, hints included, and any move on the chart calls off a hint that's still being looked for.
 
@@ -65,7 +65,7 @@ The chart is locked while you set, so Cancel leaves it and Undo as they were. A 
 
 **Editing.** Each row of Your puzzles has an Edit button, which opens the setting form on that puzzle's starting pattern, with its goals, ceiling and title filled in. The choices, the search for par and the refusals are those of setting, so the ceiling can go back up to free play's. The pattern can't be edited, and nor can acts.
 
-Nothing that's saved changes until Save, which is offered only for choices that have a par, with a title that fits. It puts the edited puzzle in that row's place, and opens it. Cancel returns to the screen that you came from, as you left it. Going to another screen or reloading also drops the edit.
+Nothing that's saved changes until Save, which is offered only for choices that have a par, with a title that fits. It puts the edited puzzle in that row's place, and opens it. Cancel drops the edit, and so does going to another screen or reloading.
 
 - A new title, or the same goals in another order, keeps the best and the swaps.
 - Other goals or another ceiling keep the swaps, up to the first that would go over the ceiling.
@@ -75,6 +75,11 @@ Nothing that's saved changes until Save, which is offered only for choices that 
 - If the row has gone meanwhile, as in another tab, Save lists the puzzle first, and brings back nothing that was forgotten.
 - A link from before a change of goals or ceiling still opens the puzzle as it was. Saving from the puzzle's own screen takes that screen's place in the history.
 - A tab that has the old goals or ceiling open goes back to its start, as if the puzzle had been removed.
+
+**Canceling.** Opening either form and canceling it loses nothing that was typed or played before. The screen that you came from is as you left it: its chart, Undo and Redo, a siteswap that's half written, and the show, on the same beat and paused or playing as it was. Only a change of tempo lasts.
+
+- Edit can be pressed over the setting form, and Cancel returns to that.
+- It can be pressed over another row's edit too. Cancel returns to that edit if anything had been changed in it, and otherwise to the screen beneath.
 
 **Saved titles.** Save keeps the title in the form, even if it's empty or unchanged, and that outranks any link's. However the puzzle is then opened, in any tab of this browser, its row, its heading, the tab's title and Copy link have the saved title. The address stays as it was opened.
 

@@ -98,3 +98,47 @@ test "however forms are piled up and used, each Cancel brings back all that its 
     expect everything(tab) == before
   }
 }
+
+test "an edit with nothing changed gives way to another row's, so one Cancel leaves both" {
+  tab = list_two_puzzles()
+  for _ in 0..2 { tab.click(role(:button, "Next beat")) }
+  before = everything(tab)
+  for row in [1, 2, 2] { edit_row(tab, row) }
+  tab.click("Cancel")
+  expect everything(tab) == before
+}
+
+test "going anywhere else still starts the show on beat 1" {
+  tab = list_two_puzzles()
+  tab.click("Pause")
+  ways: List<List<Text>> = [
+    ["Acts", css("a[href$='hot-potato']")],
+    ["Acts", css(".puzzles a[href*='Zeo']")],
+    ["Acts", "Edit Zeo"],
+    ["Save"],
+    ["Free play"],
+    ["Start from a classic", "Three-count"],
+    ["Set a puzzle"],
+    ["Play it"],
+  ]
+  for buttons in ways {
+    finish_search()
+    tab.click(role(:button, "Next beat"))
+    for button in buttons { tab.click(button) }
+    expect (playhead(tab) else "").starts_with("translate(216.6")
+  }
+}
+
+test "a swap, Undo or a classic still replaces what's typed in the field" {
+  tab = open_puzzle("/?pattern=3p33_3p33")
+  ways: List<List<Text>> = [
+    ["Ada, beat 1", "Bo, beat 1"],
+    ["Undo"],
+    ["Start from a classic", "Three-count"],
+  ]
+  for buttons in ways {
+    tab.type(field, "4p")
+    for button in buttons { tab.click(button) }
+    expect tab.value(field) == charted(tab) and not tab.is_visible("Juggle it")
+  }
+}

@@ -6,6 +6,7 @@ import ./background
 import ./goal_wording
 import ./goals { Goal, are_met }
 import ./pattern { Pattern }
+import ./playback
 import ./solver { solve }
 import ./theater { Theater }
 
@@ -21,6 +22,8 @@ pub view Challenge(
   tip: Str = "",
 ) {
   live is_solved = are_met(goals, @attempt.pattern())
+
+  task open_the_show { playback.rewind() }
 
   task find_hint {
     run while @attempt.news is :searching

@@ -6,6 +6,7 @@ import ./attempt { Attempt }
 import ./classics { Classic }
 import ./notation
 import ./pattern { Pattern }
+import ./playback { Bookmark }
 import ./setter { Setter }
 import ./sharing { CopyLink }
 import ./siteswap_link
@@ -23,12 +24,29 @@ pub view FreePlay(linked: Pattern) {
 
   // Each pattern that's loaded gets a new theater, since it may have other beats and clubs.
   var loads = 0
-  var is_setting = false
+
+  // The siteswap field's text is kept here, since a form takes the field away.
+  var text = notation.of_pattern(linked)
+
+  // There's one while a puzzle is being set.
+  var bookmark: Bookmark? = none
 
   fn begin(pattern: Pattern) {
     @attempt = Attempt(pattern)
     @loads += 1
-    @is_setting = false
+    @bookmark = none
+  }
+
+  task open_the_show {
+    restart on @loads
+
+    playback.rewind()
+  }
+
+  task spell_out_pattern {
+    restart on @attempt.pattern(), @loads
+
+    @text = notation.of_pattern(@attempt.pattern())
   }
 
   task follow_address {
@@ -52,18 +70,19 @@ pub view FreePlay(linked: Pattern) {
   }
 
   fn start_setting() {
-    @is_setting = true
+    @bookmark = playback.set_aside()
     Window.focus("goal-1")
   }
 
-  fn stop_setting() {
-    @is_setting = false
+  fn stop_setting(bookmark: Bookmark) {
+    playback.resume(bookmark)
+    @bookmark = none
     Window.focus("set-a-puzzle")
   }
 
   <title>"Free play · Steal My Clubs"</title>
-  if @is_setting {
-    <Setter pattern={@attempt.pattern()} on.cancel={stop_setting()}/>
+  if @bookmark is some(bookmark) {
+    <Setter pattern={@attempt.pattern()} on.cancel={stop_setting(bookmark)}/>
   } else {
     <Theater key={@loads} attempt={edit @attempt}>
       view brief() {
@@ -81,7 +100,7 @@ pub view FreePlay(linked: Pattern) {
           }
         </menus.Menu>
         <SiteswapForm
-          key={notation.of_pattern(@attempt.pattern())}
+          text={edit @text}
           pattern={@attempt.pattern()}
           on.load={load(value, "siteswap")}
         />
@@ -96,8 +115,7 @@ pub view FreePlay(linked: Pattern) {
   }
 }
 
-view SiteswapForm(pattern: Pattern, on.load: Pattern) {
-  var text = notation.of_pattern(pattern)
+view SiteswapForm(edit text: Text, pattern: Pattern, on.load: Pattern) {
   live written = siteswap_link.read(@text)
 
   // The pattern that's already on the chart is only written out in full, which leaves Undo alone.

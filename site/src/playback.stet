@@ -26,3 +26,18 @@ pub fn step() {
   @is_playing = false
   @time = @time.floor() + 1.0
 }
+
+// Where a show had got to when a form covered it.
+pub type Bookmark { time: F64, is_playing: Bool }
+
+// Starts the clock again, for the form's own show.
+pub fn set_aside() -> Bookmark {
+  bookmark = Bookmark { time: @time, is_playing: @is_playing }
+  rewind()
+  bookmark
+}
+
+pub fn resume(bookmark: Bookmark) {
+  @time = bookmark.time
+  @is_playing = bookmark.is_playing
+}

@@ -7,6 +7,7 @@ import ./dealer { level_after }
 import ./dealing { DealButtons }
 import ./dropped { Dropped }
 import ./goals { are_met }
+import ./playback
 import ./progress
 import ./puzzle { Puzzle, Title, Verdict }
 import ./puzzle_link { Link, id_of }
@@ -58,6 +59,8 @@ view Opening(link: Link) {
   } else {
     none
   }
+
+  task open_the_show { playback.rewind() }
 
   task judge {
     run while @verdict is none

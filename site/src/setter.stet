@@ -30,7 +30,20 @@ fn Choice.of(goal: Goal) -> Choice {
   panic("that goal can't be set")
 }
 
+// What's in the form's fields.
+pub type Fields { choices: List<Choice>, ceiling: Int, text: Text }
+
+pub fn Fields.new(link: Link) -> Fields {
+  Fields {
+    choices: link.draft.goals.map(goal => Choice.of(goal)),
+    ceiling: link.draft.start.ceiling,
+    text: link.title,
+  }
+}
+
 pub view Setter(pattern: Pattern, on.cancel) {
+  var fields = Fields(Link { draft: Draft { start: pattern, goals: [:tours(:gold)] }, title: "" })
+
   fn play(puzzle: Puzzle, title: Title) {
     progress.set_puzzle(Link { draft: puzzle.draft, title })
     puzzle_screen.open(puzzle, title)
@@ -38,7 +51,8 @@ pub view Setter(pattern: Pattern, on.cancel) {
 
   <PuzzleForm
     heading="Set a puzzle"
-    initial={Link { draft: Draft { start: pattern, goals: [:tours(:gold)] }, title: "" }}
+    start={pattern}
+    fields={edit @fields}
     on.accept={play(value.0, value.1)}
     on.cancel={on.cancel()}
   >
@@ -49,24 +63,23 @@ pub view Setter(pattern: Pattern, on.cancel) {
   </PuzzleForm>
 }
 
-// `initial` fills in the fields. `offer` goes beside Cancel while the choices have a par and the
-// title fits, and has the button that submits them.
+// `offer` goes beside Cancel while the choices have a par and the title fits, and has the button
+// that submits them.
 pub view PuzzleForm(
   heading: Str,
-  initial: Link,
+  start: Pattern,
+  edit fields: Fields,
   offer: view(Puzzle, Title),
   on.accept: (Puzzle, Title),
   on.cancel,
   is_editor: Bool = false,
 ) {
-  var choices = initial.draft.goals.map(goal => Choice.of(goal))
-  var ceiling = initial.draft.start.ceiling
-  var text: Text = initial.title
-  live pattern = unrestricted(initial.draft.start)
-  live title = title_of(@text)
+  live pattern = unrestricted(start)
+  live title = title_of(@fields.text)
   live draft = Draft {
-    start: @pattern.lowered_to(@ceiling) else panic("that ceiling isn't on offer"),
-    goals: Goals.of(@choices.map(choice => choice.goal())) else panic("a goal too many or too few"),
+    start: @pattern.lowered_to(@fields.ceiling) else panic("that ceiling isn't on offer"),
+    goals: Goals.of(@fields.choices.map(choice => choice.goal()))
+      else panic("a goal too many or too few"),
   }
 
   // A verdict is kept with its draft, so that it's never shown for other choices.
@@ -91,20 +104,20 @@ pub view PuzzleForm(
   }
 
   task uncover_verdict {
-    restart on @draft, @text
+    restart on @draft, @fields.text
 
     sharing.dismiss()
   }
 
   fn add_goal() {
-    unused = Kind.all.first_where(kind => not @choices.any(choice => choice.kind == kind))
-    @choices.push(Choice { kind: unused else panic("every kind is in use") })
-    Window.focus("goal-{@choices.size}")
+    unused = Kind.all.first_where(kind => not @fields.choices.any(choice => choice.kind == kind))
+    @fields.choices.push(Choice { kind: unused else panic("every kind is in use") })
+    Window.focus("goal-{@fields.choices.size}")
   }
 
   fn remove_goal(index: Int) {
-    _ = @choices.remove(index)
-    Window.focus("goal-{min(index + 1, @choices.size)}")
+    _ = @fields.choices.remove(index)
+    Window.focus("goal-{min(index + 1, @fields.choices.size)}")
   }
 
   <Rehearsal pattern={@draft.start} is_editor={is_editor}>
@@ -113,15 +126,15 @@ pub view PuzzleForm(
       <p>"From {notation.of_pattern(@pattern)}"</p>
     </hgroup>
     <form class="setter" on.submit={if @chosen is some(chosen) { on.accept(chosen) }}>
-      for index, _ in @choices key index {
+      for index, _ in @fields.choices key index {
         <GoalFields
-          choice={edit @choices[index]}
+          choice={edit @fields.choices[index]}
           number={index + 1}
-          can_remove={@choices.size > 1}
+          can_remove={@fields.choices.size > 1}
           on.remove={remove_goal(index)}
         />
       }
-      if @choices.size < max_goals {
+      if @fields.choices.size < max_goals {
         <button type="button" class="ghost small" on.click={add_goal()}>
           <Icon name={icons.plus}/>"Add a goal"
         </button>
@@ -129,7 +142,7 @@ pub view PuzzleForm(
       <div class="fields">
         <label>
           "Ceiling"
-          <select value={edit @ceiling}>
+          <select value={edit @fields.ceiling}>
             for height in @pattern.highest_throw()..=@pattern.ceiling {
               <option value={height}>{height}</option>
             }
@@ -142,7 +155,7 @@ pub view PuzzleForm(
             autocomplete="off"
             aria-invalid={@title is none}
             aria-describedby={if @title is none { "long-title" }}
-            value={edit @text}
+            value={edit @fields.text}
           />
         </label>
       </div>

@@ -9,7 +9,8 @@ import ./playback
 import ./stage { Stage }
 
 // `brief` says what the player is here to do, `tools` goes beside Undo, and the children go at
-// the top of the stage.
+// the top of the stage. Each screen rewinds its own show, since a theater is also drawn anew
+// when a form is canceled.
 pub view Theater(
   edit attempt: Attempt,
   brief: view(),
@@ -19,8 +20,6 @@ pub view Theater(
   is_editor: Bool = false,
 ) {
   live is_covered = editor.is_open and not is_editor
-
-  task open_the_show { playback.rewind() }
 
   task obey_keys {
     run while not @is_covered
