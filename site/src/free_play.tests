@@ -138,3 +138,14 @@ test "the longest loops are whole in the field, which is no taller for them" {
   tab.paste(field, "4p".repeat(80))
   expect tab.bounding_box(field).height > height and not tab.overflows_horizontally(css(".brief"))
 }
+
+test "Free play leaves the setting form for Three-count" {
+  tab = open_tab("/")
+  tab.click("Free play")
+  if each(false, true) { swap(tab, "Ada, beat 1", "Bo, beat 1") }
+  tab.click("Set a puzzle")
+  tab.click("Free play")
+  expect tab.texts(css("h1")) == ["Free play"] and charted(tab) == "3p 3 3 3p 3 3 | 3p 3 3 3p 3 3"
+  swap(tab, "Ada, beat 2", "Ada, beat 3")
+  expect charted(tab) == "3p 4 2 3p 3 3 | 3p 3 3 3p 3 3"
+}
