@@ -1,5 +1,5 @@
-import test_tabs { css, open_tab }
-import ./playing { charted, swap }
+import test_tabs { css, open_tab, role }
+import ./playing { charted, edit_row, open_puzzle, swap, visit_puzzle, zoe }
 
 with test_tabs
 
@@ -148,4 +148,40 @@ test "Free play leaves the setting form for Three-count" {
   expect tab.texts(css("h1")) == ["Free play"] and charted(tab) == "3p 3 3 3p 3 3 | 3p 3 3 3p 3 3"
   swap(tab, "Ada, beat 2", "Ada, beat 3")
   expect charted(tab) == "3p 4 2 3p 3 3 | 3p 3 3 3p 3 3"
+}
+
+type Form = setter | editor
+
+test "from any form over any screen, Free play is as it is in a new tab, and Back loses no pattern" {
+  set_time_limit(120s)
+  three_count = "/?pattern={default_pattern}"
+  fresh = open_tab(three_count, browser: "another")
+  fresh.click("Pause")
+
+  tab = open_puzzle(zoe)
+  swap(tab, "Ada, beat 1", "Bo, beat 1")
+  address = each(three_count, "/?pattern=3p33_3p33", "/?pattern=2_2", "/?act=hot-potato", zoe)
+  visit_puzzle(tab, address)
+  start = charted(tab)
+  swap(tab, "Ada, beat 2", "Bo, beat 2")
+  tab.press("ctrl+z")
+  var forms: List<Form> = [:editor]
+  if address.contains("pattern") {
+    tab.type("Or write a siteswap", "4p")
+    forms = each<List<Form>>([:setter], [:editor], [:setter, :editor])
+  }
+
+  for opened in forms {
+    if opened == :setter { tab.click("Set a puzzle") } else { edit_row(tab, 1) }
+    tab.click(role(:button, "Next beat"))
+  }
+
+  is_new_address = tab.address() != three_count
+  tab.click("Free play")
+  expect tab.screen() == fresh.screen() and charted(tab) == charted(fresh)
+  expect (tab.attribute(css(".playhead"), "transform") else "").starts_with("translate(216.6")
+  if is_new_address {
+    tab.back()
+    expect charted(tab) == start and tab.count(css(".setter")) == 0
+  }
 }
