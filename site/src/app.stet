@@ -21,6 +21,11 @@ import ./wording
 var shows_playbill = false
 var shows_help = false
 
+// Whether a click on a link asks for another tab or window, or a download.
+fn opens_elsewhere(click: PointerEvent) -> Bool {
+  click.ctrl or click.meta or click.shift or click.alt
+}
+
 view Frame(children: view()) {
   <div class="app dark" on.keydown={keys.hear(event)}>
     <header>
@@ -32,7 +37,7 @@ view Frame(children: view()) {
         <a
           class="button ghost"
           href="/?pattern={free_play.default_pattern}"
-          on.click={editor.close()}
+          on.click={if not opens_elsewhere(event) { free_play.leave_forms() }}
         >
           <Icon name={icons.shuffle}/>"Free play"
         </a>
@@ -68,7 +73,7 @@ view Show(act: Text = "", pattern: Text = "") at "/" in Frame {
     <ActScreen key={@index} index={@index} on.finale={@shows_playbill = true}/>
   } else {
     match siteswap_link.read(pattern) {
-      :accepted(linked) => <FreePlay linked={linked}/>
+      :accepted(linked) => <FreePlay key={free_play.fresh_starts} linked={linked}/>
       :refused(fault) => <Dropped
         message="That pattern can’t be juggled here."
         reason={wording.describe_fault(fault)}

@@ -4,6 +4,7 @@ import router
 import widgets/menus
 import ./attempt { Attempt }
 import ./classics { Classic }
+import ./editor
 import ./notation
 import ./pattern { Pattern }
 import ./playback { Bookmark }
@@ -17,8 +18,25 @@ pub const default_pattern = siteswap_link.encode(Classic.three_count.unrestricte
 
 fn address_of(pattern: Pattern) -> Href { "/?pattern={siteswap_link.encode(pattern)}" }
 
+// Free play's show, while the setting form covers it.
+var covered: Bookmark? = none
+pub var fresh_starts = 0
+
+task stop_setting_on_leaving {
+  restart on router.url
+
+  @covered = none
+}
+
+// The Free play button may link to the very screen that a form covers, and so change no address.
+pub fn leave_forms() {
+  if @covered is not none or editor.is_open { @fresh_starts += 1 }
+  @covered = none
+  editor.close()
+}
+
 // `linked` is the pattern in the address. That follows each swap, so a reload, Back or a bookmark
-// finds what the player made.
+// finds what the player made. This has to be keyed by `fresh_starts`.
 pub view FreePlay(linked: Pattern) {
   var attempt = Attempt(linked)
 
@@ -28,13 +46,9 @@ pub view FreePlay(linked: Pattern) {
   // The siteswap field's text is kept here, since a form takes the field away.
   var text = notation.of_pattern(linked)
 
-  // There's one while a puzzle is being set.
-  var bookmark: Bookmark? = none
-
   fn begin(pattern: Pattern) {
     @attempt = Attempt(pattern)
     @loads += 1
-    @bookmark = none
   }
 
   task open_the_show {
@@ -70,18 +84,18 @@ pub view FreePlay(linked: Pattern) {
   }
 
   fn start_setting() {
-    @bookmark = playback.set_aside()
+    @covered = playback.set_aside()
     Window.focus("goal-1")
   }
 
   fn stop_setting(bookmark: Bookmark) {
     playback.resume(bookmark)
-    @bookmark = none
+    @covered = none
     Window.focus("set-a-puzzle")
   }
 
   <title>"Free play · Steal My Clubs"</title>
-  if @bookmark is some(bookmark) {
+  if @covered is some(bookmark) {
     <Setter pattern={@attempt.pattern()} on.cancel={stop_setting(bookmark)}/>
   } else {
     <Theater key={@loads} attempt={edit @attempt}>

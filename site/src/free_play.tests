@@ -1,5 +1,5 @@
 import test_tabs { css, open_tab, role }
-import ./playing { charted, edit_row, open_puzzle, swap, visit_puzzle, zoe }
+import ./playing { charted, edit_row, finish_search, open_puzzle, swap, visit_puzzle, zoe }
 
 with test_tabs
 
@@ -182,6 +182,7 @@ test "from any form over any screen, Free play is as it is in a new tab, and Bac
   expect (tab.attribute(css(".playhead"), "transform") else "").starts_with("translate(216.6")
   if is_new_address {
     tab.back()
+    finish_search()
     expect charted(tab) == start and tab.count(css(".setter")) == 0
   }
 }
