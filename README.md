@@ -9,7 +9,7 @@ It's written in Stet, whose pages are experimental, and it has only been tried i
     stet run --watch    # serves the page, and prints its address
     stet prove          # proves the claims
     stet test           # runs the tests, a few of which need Chromium
-    stet test --scripts # also checks high contrast, in Chromium
+    stet test --scripts # also runs the scripts in test/
     stet release        # writes the site to site/dist
 
 ## Where the brief was silent
@@ -138,17 +138,20 @@ These are proved of Your puzzles:
 - Saving an edit puts the edited puzzle and its par in that row's place. No other row changes, unless the edit joins the two.
 - A new title, or the same goals in another order, keeps the best and the swaps.
 - An edit that only removes goals or raises the ceiling never worsens the best. It can still cost stars, since par may fall.
+- Saving an edit makes its title the row's saved one. Opening a puzzle, swapping and winning never change a saved title, or give a row one. Setting a puzzle replaces it just when there's both a saved title and a new one.
+- A row, or a link to its puzzle, is given the saved title if there is one. Otherwise the link keeps its own.
 - No edit makes up a best. If the saved bests were real wins, then the edited puzzle can really be won in its best, which never beats par.
 
-Those five leave some jobs that are only tested:
+Those seven leave some jobs that are only tested:
 
-- Telling whether two puzzles are the same, which all five rely on.
-- Writing the link that a row keeps, and telling the list of each swap and win.
+- Telling whether two puzzles are the same, which all seven rely on.
+- Writing the link that a row keeps, and telling the list of each swap, win and Play it.
+- That the heading, the tab's title, the row and Copy link show the title that they're given.
 - After other goals or another ceiling: which swaps are kept, that they count as a win if they meet the goals, and what two joined rows keep.
 
 No claim says what the page draws or says, how many stars a score earns, or that a button calls the right function. So these are only tested too:
 
-- **The rings** on the chart, for every throw of each act's opening pattern and of three uneven ones. In two acts they're also read with the focus and the pointer on each throw, with and without a hint. The tests read whether the style sheets leave a ring visible, and not its color.
+- **The rings** on the chart, for every throw of each act's opening pattern and of three uneven ones. In two acts they're also read with the focus and the pointer on each throw, with and without a hint. The tests read whether the style sheets leave a ring visible, and only the high-contrast script reads its color.
 - **Undo, Redo and Start over,** against a plain model of the game (site/src/plain.tests), on drawn runs of moves and on every run of five from a set of six.
 - **The count, stars and saved best,** which are read off one act's page after each move of eight long runs, and after a reload.
 - **Keeping your swaps,** in an act and in free play, on drawn runs of moves that are broken by a reload, a new tab, or a link and Back.
@@ -158,9 +161,12 @@ No claim says what the page draws or says, how many stars a score earns, or that
 - **Puzzles' links.** Drawn puzzles with drawn titles read back exactly, and are refused if they're cut short anywhere. Each refusal is tested on examples.
 - **Setting, listing and dealing,** on the page: every goal can be chosen, an overtaken search never answers, and several tabs share one list. Acts' saved stars and swaps still open, and a puzzle leaves them alone. That a deal starts from a classic, and that deals vary, are tested on fixed seeds.
 - **Editing,** on the page: the form is filled in, nothing is saved before Save, and a reload and Copy link give what was saved. So are Cancel from each kind of screen, the keyboard, other tabs' changes meanwhile, and the warnings of what Save would cost. The swaps that an edit keeps are compared with the plain model, between each two of six puzzles.
+- **Saved titles,** against a plain model, on drawn runs of links, reloads, Back, Forward, swaps, edits, settings and removals in two tabs. A row from before they were saved is tested on an example.
+- **Cancel,** on drawn runs that pile forms on an act, a puzzle and free play. All that the page shows is compared, and the beat if it's paused. The Free play button is compared with a new tab, from each form over five screens.
+- **High contrast,** on white and on black, by the pixels that Chromium paints (test/forced_colors.mjs). Each mark in the chart's lap needs a contrast of 3, and its text 4.5. The journeys have to use the key's three marks, no two alike. The themes are Chromium's emulated ones.
 - **Each club's place** at each beat, against a throw-by-throw simulation, and its color, its motion and the laps of its journey.
 - **Reading siteswaps and links.** The form is compared with a plain statement of it, with any two marks put anywhere in three siteswaps. The whole reading is compared with a plain model, on every siteswap of one or two throws each up to a height of 7, on drawn longer ones, and on drawn patterns with one throw changed to every height from -12 to 12. The words of each refusal, and that it leaves the chart alone, are tested on examples.
-- **What covers what,** in Chromium at several widths: the applause and the scene, the names and the discs, and the longest loop in its field. So are a 3's peak and the heads, and the controls of a puzzle and its editor on a phone.
+- **What covers what,** in Chromium at several widths: the applause and the scene, the names and the discs, and the longest loop in its field. So are a 3's peak and the heads, and the controls of a puzzle and its editor on a phone. Copy link's message is tried on its three screens at five widths, and a refusal to copy at two (test/refused_copy.mjs). The tests see that each is in a live region, but no screen reader was used.
 - **`/index.html`,** against `/`, with seven queries.
 
 A few things are checked as the page runs, and would panic if they failed: that a picked throw is on the chart, that there's a color for each circuit, and that each throw has a club and each club a throw.
@@ -169,7 +175,7 @@ It's proved that a deal has its level's par, and never asks to get gold into Ada
 
 ## The code
 
-It's all in site/src. The proofs/ folder at the top has proofs that `stet prove` saved.
+It's all in site/src. The proofs/ folder at the top has proofs that `stet prove` saved, and test/ has node scripts that drive the built site in Chromium.
 
 | Part | Files |
 |-|-|

@@ -46,7 +46,8 @@ pub view Help(on.close) {
       <strong>"Edit a puzzle. "</strong>
       "Edit, on its row of Your puzzles, changes its title, goals or ceiling, but not its pattern. "
       "Nothing changes until you press Save. A new title keeps your stars and swaps, and the form "
-      "says first if other goals or another ceiling would cost you any."
+      "says first if other goals or another ceiling would cost you any. The title that "
+      "you save stays, whichever link you open the puzzle by."
     </p>
     <shortcuts.Sheet commands={keys.commands}/>
   </dialog.Dialog>
