@@ -19,7 +19,7 @@ It's written in Stet, whose pages are experimental, and it has only been tried i
 - Gold is the club that Ada throws on the show's first beat, and ruby is Bo's. A swap changes every lap, as if the show had always gone that way, so clubs on the stage glide to their new places.
 - The browser keeps each act's best score, and the swaps that are on its chart. So an act opens as you left it, won or not, and Undo takes those swaps back. If two tabs play one act, the last to move is the one that's kept.
 - Free play keeps its pattern in the address, and Back returns to the one that a classic or a siteswap replaced. Its Undo and Start over go back only as far as the pattern that was last opened.
-- The Free play button leaves either form, and opens free play afresh at Three-count.
+- The Free play button leaves any forms that are open, and starts free play afresh at Three-count. But if no form is open and free play already has Three-count on its chart, it changes nothing, so the field, Undo and Redo stay as they are.
 - With a throw held, a ring means that the swap is legal. So a hint's green ring leaves a throw while it's refused, and the focus is marked by blue corners.
 - In a high-contrast theme, the chart takes the theme's colors, with deeper dyes on a light one, and hardly dims its lines. The journeys' three marks are then an outline, a block and a double oval. The stage stays as it is.
 - The applause has a row of its own at the top of the stage. The scene shrinks to make room, and the chart stays put.
