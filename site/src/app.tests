@@ -1,5 +1,6 @@
 import test_tabs { BrowserTab, css, open_tab }
-import ./playing { charted, finish_search, open_puzzle, swap, visit_puzzle, win_zoe, zoe }
+import ./playing { charted, finish_search, open_puzzle, swap, visit_puzzle }
+import ./sample_puzzles { awkward_link, awkward_title, win_gold_tour }
 
 with test_tabs
 
@@ -157,7 +158,7 @@ test "setting, playing and listing a puzzle fit the window, even with the widest
   tab.type("Goal 2: Club", "Ruby")
   finish_search()
   tab.click("Play it")
-  win_zoe(tab)
+  win_gold_tour(tab)
   expect_inside(tab, ".brief", "h1")
   expect_inside(tab, ".board", "button")
   expect_inside(tab, "body", ".applause")
@@ -195,21 +196,21 @@ test "the help explains setting, dealing and editing" {
 test "random use of a puzzle or the setter breaks nothing" {
   set_time_limit(120s)
   is_setting = each(true, false)
-  tab = open_puzzle(if is_setting { "/?pattern=3p333_3p333" } else { zoe })
+  tab = open_puzzle(if is_setting { "/?pattern=3p333_3p333" } else { awkward_link })
   tab.set_frame_rate(4)
   tab.click("Pause")
-  if is_setting { tab.click("Set a puzzle") } else { win_zoe(tab) }
+  if is_setting { tab.click("Set a puzzle") } else { win_gold_tour(tab) }
   tab.run_random_steps(60)
 }
 
 test "random use of the editor breaks nothing" {
   set_time_limit(120s)
-  tab = open_puzzle(zoe)
+  tab = open_puzzle(awkward_link)
   tab.set_frame_rate(4)
   tab.click("Pause")
-  win_zoe(tab)
+  win_gold_tour(tab)
   tab.click("Acts")
-  tab.click("Edit Zoë & Bo: 100% #1?")
+  tab.click("Edit {awkward_title}")
   tab.run_random_steps(60)
 }
 

@@ -2,17 +2,16 @@
 import random
 import test_tabs { BrowserTab, css, role }
 import ./playing { charted, edit_row, finish_search, heading, open_puzzle, swap, visit_puzzle }
+import ./sample_puzzles { listed_zeo, zeo }
 
 with test_tabs
 
-const zeo = "/?puzzle=3p33_3p33&goals=gold-tours_ruby-home&title=Zeo&ceiling=6"
 const field = "Or write a siteswap"
 
 fn playhead(tab: BrowserTab) -> Text? { tab.attribute(css(".playhead"), "transform") }
 
 test "Cancel from either form keeps a siteswap that's being written, and the paused beat" {
-  tab = open_puzzle(zeo)
-  swap(tab, "Ada, beat 1", "Bo, beat 1")
+  tab = listed_zeo()
   tab.click("Pause")
   tab.click("Free play")
   tab.type(field, "<4p 3 4p 3|3 4p 3 4p>")
@@ -30,8 +29,7 @@ test "Cancel from either form keeps a siteswap that's being written, and the pau
 }
 
 test "an act that's paused on beat 3 is still there after an edit is canceled" {
-  tab = open_puzzle(zeo)
-  swap(tab, "Ada, beat 1", "Bo, beat 1")
+  tab = listed_zeo()
   tab.visit("/?act=hot-potato")
   for _ in 0..2 { tab.click(role(:button, "Next beat")) }
   edit_row(tab, 1)
@@ -70,8 +68,7 @@ fn fiddle(tab: BrowserTab, edit rng: random.Rng) {
 }
 
 fn list_two_puzzles() -> BrowserTab {
-  tab = open_puzzle(zeo)
-  swap(tab, "Ada, beat 1", "Bo, beat 1")
+  tab = listed_zeo()
   visit_puzzle(tab, "/?puzzle=3p333_3p333&goals=gold-passed&ceiling=3")
   swap(tab, "Ada, beat 2", "Bo, beat 2")
   tab

@@ -2,19 +2,13 @@ import test_tabs { BrowserTab, css, open_tab }
 import ./free_play
 import ./playing {
   add_ruby_home, charted, copy_link, edit_row, finish_search, heading, listed, open_puzzle, score,
-  swap, visit_puzzle, win_zoe,
+  swap, visit_puzzle,
 }
+import ./sample_puzzles { four_count, gold_tour, win_gold_tour, won_zeo, zeo, zoe }
 
 with test_tabs
 
-const three_count = "/?puzzle=3p-3-3-3p-3-3_3p-3-3-3p-3-3&goals=gold-tours_ruby-home"
-const zeo = "{three_count}&title=Zeo&ceiling=6"
-const zoe = "{three_count}&title=Zo%C3%AB&ceiling=6"
 const title = "Title (optional)"
-
-fn four_count(goals: Str, ceiling: Int) -> Text {
-  "/?puzzle=3p-3-3-3_3p-3-3-3&goals={goals}&ceiling={ceiling}"
-}
 
 fn answer(tab: BrowserTab) -> Text {
   finish_search()
@@ -23,12 +17,6 @@ fn answer(tab: BrowserTab) -> Text {
 
 fn saved(tab: BrowserTab) -> List<(Text, Text?)> {
   tab.stored_keys(:local).map(key => (key, tab.stored(:local, key)))
-}
-
-fn won_zeo() -> BrowserTab {
-  tab = open_puzzle(zeo)
-  win_zoe(tab)
-  tab
 }
 
 test "mending a title keeps the win, and a reload and Copy link have the new one" {
@@ -205,7 +193,7 @@ test "going to a screen ends the edit, even if it's the one that was covered" {
   (address, link, expected) = each(
     ("/?act=hot-potato", "a[href$='hot-potato']", "Hot potato"),
     ("/?pattern={free_play.default_pattern}", "nav a", "Free play"),
-    (zeo, ".puzzles a", "Zeo"),
+    (gold_tour("Zeo"), ".puzzles a", "Zeo"),
     ("/?act=hot-potato", ".levels button:first-child", "Untitled puzzle"),
     ("/?act=hot-potato", "", "Zeo"),
   )
@@ -233,8 +221,8 @@ test "Edit on another row starts the form again" {
 
 test "Back after Save doesn't bring back the old title" {
   tab = open_tab("/?act=hot-potato")
-  visit_puzzle(tab, zeo)
-  win_zoe(tab)
+  visit_puzzle(tab, gold_tour("Zeo"))
+  win_gold_tour(tab)
   edit_row(tab, 1)
   tab.type(title, "Zoë")
   tab.click("Save")
@@ -341,7 +329,7 @@ test "an edit that makes one row the same as another says so, and joins them in 
   tab = open_puzzle("{four_count("gold-passed", 4)}&title=High")
   for beat in 2..=3 { swap(tab, "Ada, beat {beat}", "Bo, beat {beat}") }
   visit_puzzle(tab, zeo)
-  win_zoe(tab)
+  win_gold_tour(tab)
   visit_puzzle(tab, "{four_count("gold-passed", 3)}&title=Low")
   for beat in 2..=4 { swap(tab, "Ada, beat {beat}", "Bo, beat {beat}") }
   edit_row(tab, 3)

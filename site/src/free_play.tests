@@ -1,5 +1,6 @@
 import test_tabs { css, open_tab, role }
-import ./playing { charted, edit_row, finish_search, open_puzzle, swap, visit_puzzle, zoe }
+import ./playing { charted, edit_row, finish_search, open_puzzle, swap, visit_puzzle }
+import ./sample_puzzles { awkward_link }
 
 with test_tabs
 
@@ -158,9 +159,10 @@ test "from any form over any screen, Free play is as it is in a new tab, and Bac
   fresh = open_tab(three_count, browser: "another")
   fresh.click("Pause")
 
-  tab = open_puzzle(zoe)
+  tab = open_puzzle(awkward_link)
   swap(tab, "Ada, beat 1", "Bo, beat 1")
-  address = each(three_count, "/?pattern=3p33_3p33", "/?pattern=2_2", "/?act=hot-potato", zoe)
+  address =
+    each(three_count, "/?pattern=3p33_3p33", "/?pattern=2_2", "/?act=hot-potato", awkward_link)
   visit_puzzle(tab, address)
   start = charted(tab)
   swap(tab, "Ada, beat 2", "Bo, beat 2")

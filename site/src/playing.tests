@@ -57,16 +57,6 @@ pub fn expect_board(tab: BrowserTab, game: Game) {
   expect tab.is_disabled(role(:button, "Start over")) == (game.swaps() == 0)
 }
 
-// A puzzle of par 3 with an awkward title, which `win_zoe` wins in par.
-pub const zoe = "/?puzzle=3p-3-3-3p-3-3_3p-3-3-3p-3-3&goals=gold-tours_ruby-home"
-  + "&title=Zo%C3%AB+%26+Bo%3A+100%25+%231%3F&ceiling=6"
-
-pub fn win_zoe(tab: BrowserTab) {
-  swap(tab, "Ada, beat 1", "Bo, beat 1")
-  swap(tab, "Ada, beat 1", "Bo, beat 2")
-  swap(tab, "Ada, beat 4", "Bo, beat 4")
-}
-
 pub fn open_puzzle(address: Str, browser: Str = "tab") -> BrowserTab {
   tab = open_tab(address, browser: browser)
   finish_search()

@@ -3,19 +3,19 @@ import ./classics { Classic }
 import ./pattern { Pattern }
 import ./samples { Sample }
 
-const zoe = Link {
+const awkward = Link {
   draft: Draft { start: Classic.three_count.under(6), goals: [:tours(:gold), :stays_home(:ruby)] },
   title: "Zoë & Bo: 100% #1?",
 }
 
-expect zoe.query()
+expect awkward.query()
   == "puzzle=3p-3-3-3p-3-3_3p-3-3-3p-3-3&goals=gold-tours_ruby-home"
     + "&title=Zo%C3%AB+%26+Bo%3A+100%25+%231%3F&ceiling=6"
 
 expect read("ceiling=6&from=chat&goals=gold-tours_ruby-home&puzzle=%3C3p33|3p33%3E")
-  == :accepted(Link { ..zoe, title: "" })
+  == :accepted(Link { ..awkward, title: "" })
 
-expect id_of(zoe.draft) == "3p-3-3-3p-3-3_3p-3-3-3p-3-3 6 gold-tours ruby-home"
+expect id_of(awkward.draft) == "3p-3-3-3p-3-3_3p-3-3-3p-3-3 6 gold-tours ruby-home"
 expect is_meant("puzzle=") and is_meant("goals=apart") and not is_meant("pattern=3_3&title=puzzle")
 
 test "each goal has the code that README.md gives it" {

@@ -1,27 +1,28 @@
 import test_tabs { css, open_tab, role }
 import ./playing {
   ask_for_hint, charted, commentary, copy_link, finish_search, follow_hints, open_puzzle, score,
-  swap, win_zoe, zoe,
+  swap,
 }
+import ./sample_puzzles { awkward_link, awkward_title, win_gold_tour }
 
 with test_tabs
 
 test "a link opens its puzzle, which plays as an act does" {
-  tab = open_puzzle(zoe.replace("/?", each("/?", "/index.html?")))
-  expect tab.texts(css("h1")) == ["Zoë & Bo: 100% #1?"]
-    and tab.title() == "Zoë & Bo: 100% #1? · Steal My Clubs"
+  tab = open_puzzle(awkward_link.replace("/?", each("/?", "/index.html?")))
+  expect tab.texts(css("h1")) == [awkward_title]
+    and tab.title() == "{awkward_title} · Steal My Clubs"
   expect tab.texts(css(".goal strong"))
     == ["Send the gold club through all four hands", "Keep the ruby club with Bo"]
   expect score(tab) == "0 swaps · par 3" and charted(tab) == "3p 3 3 3p 3 3 | 3p 3 3 3p 3 3"
-  win_zoe(tab)
+  win_gold_tour(tab)
   expect charted(tab) == "4p 3 3 3 3 3 | 3 2p 3 3 3 3"
-  expect tab.count(css(".applause .earned")) == 3 and copy_link(tab) == zoe
+  expect tab.count(css(".applause .earned")) == 3 and copy_link(tab) == awkward_link
   tab.click("Undo")
   expect tab.count(css(".applause")) == 0 and follow_hints(tab) == 1
 }
 
 test "until par is found, the page says so, and only the chart is locked" {
-  tab = open_tab(zoe)
+  tab = open_tab(awkward_link)
   expect tab.is_visible("Searching for par…") and tab.count(css(".club")) == 6
   expect tab.count(css(".board[inert]")) == 1 and score(tab) == ""
   tab.press("p")
@@ -31,7 +32,7 @@ test "until par is found, the page says so, and only the chart is locked" {
 }
 
 test "a link can't name its own par" {
-  expect score(open_puzzle("{zoe}&par=1#par=1")) == "0 swaps · par 3"
+  expect score(open_puzzle("{awkward_link}&par=1#par=1")) == "0 swaps · par 3"
 }
 
 test "a link may have a goal that's never dealt" {
@@ -72,7 +73,7 @@ const edits: List<(Text, Text, Text)> = [
 test "a link that's malformed, or that setting would refuse, gives its reason and saves nothing" {
   set_time_limit(120s)
   (from, to, reason) = edits[each(0..edits.size)]
-  tab = open_puzzle(zoe.replace(from, to.replace(" ", "%20")))
+  tab = open_puzzle(awkward_link.replace(from, to.replace(" ", "%20")))
   expect tab.texts(css("main :is(h1, p)")) == ["That puzzle can’t be played.", reason]
   expect tab.stored_keys(:local).is_empty()
 }

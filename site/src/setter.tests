@@ -1,8 +1,9 @@
 import test_tabs { BrowserTab, css, open_tab, role, wait }
+import ./classics { Classic }
 import ./goal_kinds { settable_goals }
 import ./plain { Plain }
-import ./playing { charted, copy_link, drawn_with, finish_search, open_puzzle, score, swap, zoe }
-import ./classics { Classic }
+import ./playing { charted, copy_link, drawn_with, finish_search, open_puzzle, score, swap }
+import ./sample_puzzles { awkward_link, awkward_title }
 
 with test_tabs
 
@@ -32,10 +33,10 @@ test "a setter's link is the one that a friend plays" {
   tab.type("Goal 2", "Kept with its owner")
   tab.type("Goal 2: Club", "Ruby")
   expect answer(tab) == "Par is 3."
-  tab.type("Title (optional)", "Zoë & Bo: 100% #1?")
-  expect copy_link(tab) == zoe and tab.stored_keys(:local).is_empty()
+  tab.type("Title (optional)", awkward_title)
+  expect copy_link(tab) == awkward_link and tab.stored_keys(:local).is_empty()
   tab.click("Play it")
-  expect tab.address() == zoe and score(tab) == "0 swaps · par 3"
+  expect tab.address() == awkward_link and score(tab) == "0 swaps · par 3"
   tab.back()
   expect tab.texts(css("h1")) == ["Free play"]
 }

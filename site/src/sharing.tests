@@ -1,9 +1,8 @@
 import test_tabs { css, wait }
 import ./playing { finish_search, open_puzzle, score, swap }
+import ./sample_puzzles { zeo }
 
 with test_tabs
-
-const zeo = "/?puzzle=3p33_3p33&goals=gold-tours_ruby-home&title=Zeo&ceiling=6"
 
 test "Undo can be pressed straight after Copy link" {
   set_time_limit(120s)

@@ -4,15 +4,11 @@ import test_tabs { BrowserTab, css, open_tab }
 import url
 import ./playing {
   add_ruby_home, charted, copy_link, edit_row, finish_search, heading, listed, open_puzzle, score,
-  swap, visit_puzzle, win_zoe,
+  swap, visit_puzzle,
 }
+import ./sample_puzzles { won_zeo, zeo, zoe }
 
 with test_tabs
-
-const zeo = "/?puzzle=3p33_3p33&goals=gold-tours_ruby-home&title=Zeo&ceiling=6"
-
-const copied_zoe =
-  "/?puzzle=3p-3-3-3p-3-3_3p-3-3-3p-3-3&goals=gold-tours_ruby-home&title=Zo%C3%AB&ceiling=6"
 
 // Gives the first row a title.
 fn rename(tab: BrowserTab, title: Str) {
@@ -54,8 +50,7 @@ test "a dealt puzzle keeps its name when Back leads to the link that it was deal
 }
 
 test "a mended title outlasts Back and its old link, but only in this browser" {
-  tab = open_puzzle(zeo)
-  win_zoe(tab)
+  tab = won_zeo()
   for button in ["Acts", css(".puzzles a")] { tab.click(button) }
   finish_search()
   rename(tab, "Zoë")
@@ -67,7 +62,7 @@ test "a mended title outlasts Back and its old link, but only in this browser" {
   expect tab.is_visible("Searching for par…") and heading(tab) == "Zoë"
   finish_search()
   expect heading(tab) == "Zoë" and tab.title() == "Zoë · Steal My Clubs"
-  expect copy_link(tab) == copied_zoe and heading(open_puzzle(zeo, browser: "friend")) == "Zeo"
+  expect copy_link(tab) == zoe and heading(open_puzzle(zeo, browser: "friend")) == "Zeo"
 }
 
 test "a saved title, even an empty one, holds in every tab until its row is removed" {
@@ -93,8 +88,7 @@ test "a saved title, even an empty one, holds in every tab until its row is remo
 }
 
 test "setting the same puzzle replaces its saved title, if it's given one" {
-  tab = open_puzzle(zeo)
-  win_zoe(tab)
+  tab = won_zeo()
   rename(tab, "Zoë")
   set_and_play(tab, each("", "  "))
   expect heading(tab) == "Zoë"
@@ -105,8 +99,7 @@ test "setting the same puzzle replaces its saved title, if it's given one" {
 }
 
 test "a title is saved with another ceiling too, and the old link opens the puzzle as it was" {
-  tab = open_puzzle(zeo)
-  win_zoe(tab)
+  tab = won_zeo()
   edit_row(tab, 1)
   tab.type("Ceiling", "5")
   tab.type("Title (optional)", "Zoë")
@@ -122,10 +115,7 @@ test "a title is saved with another ceiling too, and the old link opens the puzz
 test "a row from before titles were saved keeps its stars and swaps, and takes a link's title" {
   tab = open_tab("/")
   id = "3p-3-3-3p-3-3_3p-3-3-3p-3-3 6 gold-tours ruby-home"
-  row = `{"query":"QUERY","par":3,"turn":0,"best":3,"route":[[0,1]]}`.replace(
-    "QUERY",
-    copied_zoe[2..],
-  )
+  row = `{"query":"QUERY","par":3,"turn":0,"best":3,"route":[[0,1]]}`.replace("QUERY", zoe[2..])
   tab.store(:local, "steal-my-clubs.puzzles", "\{\"entries\":\{\"{id}\":{row}}}")
   expect listed(tab) == ["Zoë, Par 3, 3 stars"]
   visit_puzzle(tab, zeo)

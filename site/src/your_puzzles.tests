@@ -1,13 +1,12 @@
 import test_tabs { BrowserTab, css, open_tab, role }
 import ./playing {
-  charted, copy_link, finish_search, listed, open_puzzle, score, swap, visit_puzzle, win_zoe, zoe,
+  charted, copy_link, finish_search, listed, open_puzzle, score, swap, visit_puzzle,
 }
+import ./sample_puzzles { awkward_link, awkward_title, four_count, win_gold_tour }
 
 with test_tabs
 
 const again = "/?puzzle=3p33_3p33&goals=ruby-home_gold-tours&title=Again&ceiling=6"
-
-fn hot_gold(ceiling: Int) -> Text { "/?puzzle=3p333_3p333&goals=gold-passed&ceiling={ceiling}" }
 
 fn remove(tab: BrowserTab, title: Str) {
   tab.click("Acts")
@@ -18,29 +17,29 @@ fn remove(tab: BrowserTab, title: Str) {
 }
 
 test "a puzzle is listed from its first swap, and adds nothing to the acts' stars" {
-  tab = open_puzzle(zoe)
+  tab = open_puzzle(awkward_link)
   tab.click("Ada, beat 3")
   tab.click("Ada, beat 3")
   expect listed(tab) == [] and tab.stored_keys(:local).is_empty()
   swap(tab, "Ada, beat 2", "Bo, beat 2")
   tab.click("Undo")
-  expect listed(tab) == ["Zoë & Bo: 100% #1?, Par 3, 0 stars"]
-  win_zoe(tab)
-  expect listed(tab) == ["Zoë & Bo: 100% #1?, Par 3, 3 stars"]
+  expect listed(tab) == ["{awkward_title}, Par 3, 0 stars"]
+  win_gold_tour(tab)
+  expect listed(tab) == ["{awkward_title}, Par 3, 3 stars"]
   tab.visit("/")
   tab.click("Acts")
   expect tab.texts(css(".total")) == ["0 of 48 stars"]
   tab.click(css(".puzzles a"))
   finish_search()
-  expect score(tab) == "3 swaps · par 3 · your best 3" and copy_link(tab) == zoe
+  expect score(tab) == "3 swaps · par 3 · your best 3" and copy_link(tab) == awkward_link
 }
 
 test "the same puzzle shares its best and swaps under the last title, until it's removed" {
-  tab = open_puzzle(zoe)
-  win_zoe(tab)
+  tab = open_puzzle(awkward_link)
+  win_gold_tour(tab)
   visit_puzzle(tab, again)
   expect score(tab) == "3 swaps · par 3 · your best 3" and tab.count(css(".applause")) == 1
-  visit_puzzle(tab, zoe.replace("ceiling=6", "ceiling=7"))
+  visit_puzzle(tab, awkward_link.replace("ceiling=6", "ceiling=7"))
   expect listed(tab) == ["Again, Par 3, 3 stars"]
   visit_puzzle(tab, again)
   remove(tab, "Again")
@@ -56,7 +55,7 @@ test "the same puzzle shares its best and swaps under the last title, until it's
 test "puzzles that differ only in their ceilings are scored apart, and can be told apart" {
   tab = open_tab("/")
   for ceiling in [4, 3] {
-    visit_puzzle(tab, hot_gold(ceiling))
+    visit_puzzle(tab, four_count("gold-passed", ceiling))
     for beat in 2..=4 { swap(tab, "Ada, beat {beat}", "Bo, beat {beat}") }
   }
 
@@ -71,9 +70,9 @@ test "puzzles that differ only in their ceilings are scored apart, and can be to
 }
 
 test "only a swap brings a puzzle to the top, and going between them mixes no swaps" {
-  tab = open_puzzle(hot_gold(4))
+  tab = open_puzzle(four_count("gold-passed", 4))
   swap(tab, "Ada, beat 2", "Ada, beat 3")
-  visit_puzzle(tab, hot_gold(3))
+  visit_puzzle(tab, four_count("gold-passed", 3))
   for beat in 2..=3 { swap(tab, "Ada, beat {beat}", "Bo, beat {beat}") }
   tab.click("Acts")
   tab.click(css(".puzzles a[href$='ceiling=4']"))
@@ -105,16 +104,16 @@ test "what was saved before there were puzzles still opens, and a puzzle leaves 
   ]
   tab = open_tab("/")
   for (key, text) in saved { tab.store(:local, key, text) }
-  visit_puzzle(tab, zoe)
-  win_zoe(tab)
-  remove(tab, "Zoë & Bo: 100% #1?")
+  visit_puzzle(tab, awkward_link)
+  win_gold_tour(tab)
+  remove(tab, awkward_title)
   tab.visit("/?act=give-it-back")
   expect score(tab) == "1 swap · par 1 · your best 2"
   for (key, text) in saved { expect tab.stored(:local, key) == text }
 }
 
 test "tabs keep each other's puzzles, and one that's left open brings back no title or swaps" {
-  (first, second) = (open_puzzle(zoe), open_puzzle(hot_gold(4)))
+  (first, second) = (open_puzzle(awkward_link), open_puzzle(four_count("gold-passed", 4)))
   swap(first, "Ada, beat 1", "Bo, beat 1")
   swap(second, "Ada, beat 2", "Bo, beat 2")
   third = open_puzzle(again)
@@ -127,7 +126,7 @@ test "tabs keep each other's puzzles, and one that's left open brings back no ti
 
 test "thinking better of a removal keeps the puzzle" {
   tab = open_puzzle(again)
-  win_zoe(tab)
+  win_gold_tour(tab)
   tab.click("Acts")
   tab.click("Remove Again")
   tab.press("escape")
@@ -143,7 +142,7 @@ test "a puzzle can be won when the browser has no room, or its list can't be rea
     tab.store(:local, "steal-my-clubs.puzzles", "junk")
   }
 
-  visit_puzzle(tab, zoe)
-  win_zoe(tab)
+  visit_puzzle(tab, awkward_link)
+  win_gold_tour(tab)
   expect tab.count(css(".applause .earned")) == 3
 }
