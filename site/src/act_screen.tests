@@ -3,7 +3,8 @@ import test_tabs { css, open_tab }
 import ./notation
 import ./plain { Game, Move, Plain }
 import ./playing {
-  ask_for_hint, commentary, finish_search, drawn_with, expect_board, follow_hints, play, swap,
+  ask_for_hint, commentary, drawn_with, expect_board, finish_search, follow_hints, play, score,
+  swap,
 }
 
 with test_tabs
@@ -20,10 +21,9 @@ test "the goal, the score and the journeys follow each swap" {
   expect tab.texts(css(".journey small")) == ["back in 3 laps", "back in 1 lap"]
   expect tab.texts(css(".goal.met small")) == ["Catches there: 1 (needs at least 1)"]
   expect tab.texts(css(".facts dd")) == ["6", "4", "5"]
-  expect tab.texts(css(".score")) == ["2 swaps · par 1 · your best 2"]
+  expect score(tab) == "2 swaps · par 1 · your best 2"
   tab.click("Undo")
-  expect tab.texts(css(".score")) == ["1 swap · par 1 · your best 2"]
-    and tab.count(css(".met")) == 0
+  expect score(tab) == "1 swap · par 1 · your best 2" and tab.count(css(".met")) == 0
 }
 
 // Reads the page back after each move, and again after a reload. Returns the best score.
@@ -50,11 +50,11 @@ fn play_give_it_back(moves: [Move]) -> Int? {
       expect tab.texts(css(".applause :is(strong, small)")).join(" ") == praise(swaps)
     }
 
-    expect tab.texts(css(".score")) == [score_line(swaps, best)]
+    expect score(tab) == score_line(swaps, best)
   }
 
   tab.reload()
-  expect tab.texts(css(".score")) == [score_line(game.swaps(), best)]
+  expect score(tab) == score_line(game.swaps(), best)
   tab.click("Acts")
   expect tab.count(css("a[href$='give-it-back'] .earned"))
     == (best.map(swaps => stars(swaps)) else 0)

@@ -1,5 +1,7 @@
 import test_tabs { BrowserTab, css, open_tab }
-import ./playing { charted, finish_search, open_puzzle, swap, visit_puzzle }
+import ./playing {
+  charted, finish_search, heading, open_puzzle, siteswap_field, swap, title_field, visit_puzzle,
+}
 import ./sample_puzzles { awkward_link, awkward_title, win_gold_tour }
 
 with test_tabs
@@ -23,7 +25,7 @@ test "P pauses before anything has the focus, but not while a siteswap is typed"
   tab.press("p")
   expect tab.is_visible("Play")
   tab.click("Free play")
-  tab.press_in("Or write a siteswap", "p")
+  tab.press_in(siteswap_field, "p")
   expect tab.is_visible("Play")
 }
 
@@ -84,8 +86,8 @@ test "a key that's pressed with no show on isn't kept for the next one" {
 }
 
 test "/index.html opens the act that / would" {
-  expect open_tab("/index.html").texts(css("h1")) == ["Sticky fingers"]
-  expect open_tab("/index.html?act=hot-potato").texts(css("h1")) == ["Hot potato"]
+  expect heading(open_tab("/index.html")) == "Sticky fingers"
+  expect heading(open_tab("/index.html?act=hot-potato")) == "Hot potato"
 }
 
 test "a swap in a pattern opened at /index.html can be undone, and outlasts a reload" {
@@ -150,7 +152,7 @@ test "setting, playing and listing a puzzle fit the window, even with the widest
   tab.click("Set a puzzle")
   tab.click("Add a goal")
   tab.type("Goal 2", "Caught more by the other")
-  tab.type("Title (optional)", title)
+  tab.type(title_field, title)
   finish_search()
   expect_inside(tab, ".brief", "button, select, input")
 

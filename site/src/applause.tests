@@ -1,6 +1,6 @@
 import test_tabs { BrowserTab, css, open_tab, wait }
 import ./acts { program }
-import ./playing { swap }
+import ./playing { heading, swap }
 import ./solver { solve }
 import ./wording { slot_label }
 
@@ -58,5 +58,5 @@ test "the card doesn't move the chart, and the tent doesn't cover it" {
   swap(tab, "Ada, beat 1", "Bo, beat 1")
   expect tab.bounding_box(css(".chart")) == before
   tab.click("Next act")
-  expect tab.texts(css("h1")) == ["Give it back"]
+  expect heading(tab) == "Give it back"
 }

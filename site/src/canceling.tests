@@ -1,29 +1,26 @@
 // Opening a form and canceling it loses nothing.
 import random
 import test_tabs { BrowserTab, css, role }
-import ./playing { charted, edit_row, finish_search, heading, open_puzzle, swap, visit_puzzle }
+import ./playing {
+  beat_shown, charted, edit_row, finish_search, heading, open_puzzle, siteswap_field, swap,
+  title_field, visit_puzzle, x_of,
+}
 import ./sample_puzzles { listed_zeo, zeo }
 
 with test_tabs
-
-const field = "Or write a siteswap"
-
-fn playhead(tab: BrowserTab) -> Text? { tab.attribute(css(".playhead"), "transform") }
 
 test "Cancel from either form keeps a siteswap that's being written, and the paused beat" {
   tab = listed_zeo()
   tab.click("Pause")
   tab.click("Free play")
-  tab.type(field, "<4p 3 4p 3|3 4p 3 4p>")
+  tab.type(siteswap_field, "<4p 3 4p 3|3 4p 3 4p>")
   for _ in 0..2 { tab.click(role(:button, "Next beat")) }
   for is_editing in each([true, false], [false, true]) {
     if is_editing { edit_row(tab, 1) } else { tab.click("Set a puzzle") }
     tab.click("Cancel")
-    expect tab.value(field) == "<4p 3 4p 3|3 4p 3 4p>" and tab.is_enabled("Juggle it")
+    expect tab.value(siteswap_field) == "<4p 3 4p 3|3 4p 3 4p>" and tab.is_enabled("Juggle it")
     expect charted(tab) == "3p 3 3 3p 3 3 | 3p 3 3 3p 3 3"
-
-    // Beat 3 is at x = 443.3.
-    expect (playhead(tab) else "").starts_with("translate(443.3")
+    expect beat_shown(tab) == 3
     expect tab.is_visible(role(:button, "Play"))
   }
 }
@@ -34,7 +31,7 @@ test "an act that's paused on beat 3 is still there after an edit is canceled" {
   for _ in 0..2 { tab.click(role(:button, "Next beat")) }
   edit_row(tab, 1)
   tab.click("Cancel")
-  expect (playhead(tab) else "").starts_with("translate(443.3")
+  expect beat_shown(tab) == 3
 }
 
 // All that the page shows and has saved. A show that's playing has no one beat.
@@ -45,7 +42,7 @@ fn everything(tab: BrowserTab) -> List<Text?> {
     tab.title(),
     charted(tab),
     tab.texts(css(".picked .throw")).join(""),
-    if tab.is_visible(role(:button, "Play")) { playhead(tab) } else { none },
+    if tab.is_visible(role(:button, "Play")) { "{x_of(tab, ".playhead")}" } else { none },
     tab.stored(:local, "steal-my-clubs.puzzles"),
   ]
 }
@@ -63,8 +60,8 @@ fn fiddle(tab: BrowserTab, edit rng: random.Rng) {
   }
 
   text = "4p {rng.below(100)}".repeat(1 + rng.below(10))
-  if is_form { tab.type("Title (optional)", text) }
-  if tab.count(css("#siteswap")) == 1 { tab.type(field, text) }
+  if is_form { tab.type(title_field, text) }
+  if tab.count(css("#siteswap")) == 1 { tab.type(siteswap_field, text) }
 }
 
 fn list_two_puzzles() -> BrowserTab {
@@ -122,7 +119,7 @@ test "going anywhere else still starts the show on beat 1" {
     finish_search()
     tab.click(role(:button, "Next beat"))
     for button in buttons { tab.click(button) }
-    expect (playhead(tab) else "").starts_with("translate(216.6")
+    expect beat_shown(tab) == 1
   }
 }
 
@@ -134,8 +131,8 @@ test "a swap, Undo or a classic still replaces what's typed in the field" {
     ["Start from a classic", "Three-count"],
   ]
   for buttons in ways {
-    tab.type(field, "4p")
+    tab.type(siteswap_field, "4p")
     for button in buttons { tab.click(button) }
-    expect tab.value(field) == charted(tab) and not tab.is_visible("Juggle it")
+    expect tab.value(siteswap_field) == charted(tab) and not tab.is_visible("Juggle it")
   }
 }

@@ -1,34 +1,25 @@
 import test_tabs { BrowserTab, css, open_tab }
 import ./free_play
 import ./playing {
-  add_ruby_home, charted, copy_link, edit_row, finish_search, heading, listed, open_puzzle, score,
-  swap, visit_puzzle,
+  add_ruby_home, answer, charted, copy_link, edit_row, finish_search, heading, listed, open_puzzle,
+  remove, rename, saved, score, swap, title_field, visit_puzzle,
 }
 import ./sample_puzzles { four_count, gold_tour, win_gold_tour, won_zeo, zeo, zoe }
 
 with test_tabs
-
-const title = "Title (optional)"
-
-fn answer(tab: BrowserTab) -> Text {
-  finish_search()
-  tab.texts(css(".verdict")).join("")
-}
-
-fn saved(tab: BrowserTab) -> List<(Text, Text?)> {
-  tab.stored_keys(:local).map(key => (key, tab.stored(:local, key)))
-}
 
 test "mending a title keeps the win, and a reload and Copy link have the new one" {
   tab = won_zeo()
   edit_row(tab, 1)
   expect tab.texts(css(".choice small"))
     == ["Send the gold club through all four hands", "Keep the ruby club with Bo"]
-  expect tab.value("Ceiling") == "6" and tab.value(title) == "Zeo" and answer(tab) == "Par is 3."
+  expect tab.value("Ceiling") == "6"
+    and tab.value(title_field) == "Zeo"
+    and answer(tab) == "Par is 3."
   expect charted(tab) == "3p 3 3 3p 3 3 | 3p 3 3 3p 3 3" and tab.count(css(".board[inert]")) == 1
   expect tab.texts(css(".actions button")) == ["Save", "Cancel"]
   expect heading(tab) == "Edit a puzzle" and tab.title() == "Edit a puzzle · Steal My Clubs"
-  tab.type(title, "Zoë")
+  tab.type(title_field, "Zoë")
   tab.click("Save")
   for _ in 0..2 {
     expect heading(tab) == "Zoë" and tab.title() == "Zoë · Steal My Clubs"
@@ -51,8 +42,8 @@ test "a dealt puzzle that's named keeps its swap and its place" {
   }
 
   edit_row(tab, 2)
-  expect tab.value(title) == ""
-  tab.type(title, "Tuesday")
+  expect tab.value(title_field) == ""
+  tab.type(title_field, "Tuesday")
   tab.click("Save")
   expect heading(tab) == "Tuesday" and score(tab) == "1 swap · par 2"
   tab.click("Undo")
@@ -87,7 +78,7 @@ test "the ceiling can go back up and a goal be added, and a friend gets the edit
 
 fn expect_no_save(tab: BrowserTab) {
   expect tab.texts(css(".actions button")) == ["Cancel"]
-  tab.press_in(title, "enter")
+  tab.press_in(title_field, "enter")
   expect heading(tab) == "Edit a puzzle"
 }
 
@@ -110,7 +101,7 @@ test "Save isn't offered without a par, or with a long title" {
 
   tab.type("Goal 1", "Passed on every throw")
   add_ruby_home(tab)
-  tab.type(title, "x".repeat(41))
+  tab.type(title_field, "x".repeat(41))
   expect answer(tab) == "Par is 3." and tab.is_visible("A title can have 40 characters at most.")
   expect_no_save(tab)
   tab.click("Cancel")
@@ -127,8 +118,8 @@ test "neither Cancel nor a reload saves an edit, and the act is back with its sw
     () => {
       for is_canceled in [true, false] {
         edit_row(tab, 1)
-        expect tab.value(title) == "Zeo"
-        tab.type(title, "Zoë")
+        expect tab.value(title_field) == "Zeo"
+        tab.type(title_field, "Zoë")
         if is_canceled { tab.click("Cancel") } else { tab.reload() }
         expect heading(tab) == "Hot potato" and score(tab) == "1 swap · par 2"
         expect listed(tab) == ["Zeo, Par 3, 3 stars"]
@@ -140,7 +131,7 @@ test "neither Cancel nor a reload saves an edit, and the act is back with its sw
 fn type_and_cancel(tab: BrowserTab) {
   edit_row(tab, 1)
   expect heading(tab) == "Edit a puzzle" and tab.count(css("main")) == 1
-  tab.type(title, "Zoë")
+  tab.type(title_field, "Zoë")
   tab.press_in("Cancel", "ctrl+z")
   tab.click("Cancel")
 }
@@ -199,7 +190,7 @@ test "going to a screen ends the edit, even if it's the one that was covered" {
   )
   visit_puzzle(tab, address)
   edit_row(tab, 1)
-  tab.type(title, "Zoë")
+  tab.type(title_field, "Zoë")
   if link is not "" | "nav a" { tab.click("Acts") }
   if link == "" { tab.back() } else { tab.click(css(link)) }
   finish_search()
@@ -211,9 +202,9 @@ test "Edit on another row starts the form again" {
   visit_puzzle(tab, four_count("ruby-stolen-2_gold-reaches-bo-left", 4))
   swap(tab, "Ada, beat 2", "Bo, beat 2")
   edit_row(tab, 2)
-  tab.type(title, "Zoë")
+  tab.type(title_field, "Zoë")
   edit_row(tab, 1)
-  expect tab.value(title) == "" and charted(tab) == "3p 3 3 3 | 3p 3 3 3"
+  expect tab.value(title_field) == "" and charted(tab) == "3p 3 3 3 | 3p 3 3 3"
   expect tab.is_focused("Goal 1")
   tab.click("Save")
   expect copy_link(tab) == four_count("ruby-stolen-2_gold-reaches-bo-left", 4)
@@ -223,9 +214,7 @@ test "Back after Save doesn't bring back the old title" {
   tab = open_tab("/?act=hot-potato")
   visit_puzzle(tab, gold_tour("Zeo"))
   win_gold_tour(tab)
-  edit_row(tab, 1)
-  tab.type(title, "Zoë")
-  tab.click("Save")
+  rename(tab, "Zoë")
   tab.back()
   finish_search()
   expect heading(tab) == "Hot potato" and listed(tab) == ["Zoë, Par 3, 3 stars"]
@@ -246,12 +235,9 @@ test "Save goes by what other tabs have done since the form opened" {
   (editing, other) = (won_zeo(), open_puzzle(zeo))
   is_removed = each(true, false)
   edit_row(editing, 1)
-  editing.type(title, "Zoë")
+  editing.type(title_field, "Zoë")
   other.click("Undo")
-  if is_removed {
-    for button in ["Acts", "Remove Zeo", "Remove", "Close"] { other.click(button) }
-  }
-
+  if is_removed { remove(other, "Zeo") }
   editing.click("Save")
   expect score(editing)
     == if is_removed { "0 swaps · par 3" } else { "2 swaps · par 3 · your best 3" }
@@ -274,7 +260,7 @@ test "the keyboard can edit, save and cancel" {
   tab.press_in("Edit Zeo", "enter")
   expect tab.is_focused("Goal 1")
   finish_search()
-  tab.type(title, "Zoë")
+  tab.type(title_field, "Zoë")
   if each(true, false) {
     tab.press("enter")
     expect heading(tab) == "Zoë"

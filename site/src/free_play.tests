@@ -1,5 +1,8 @@
 import test_tabs { css, open_tab, role }
-import ./playing { charted, edit_row, finish_search, open_puzzle, swap, visit_puzzle }
+import ./playing {
+  beat_shown, charted, edit_row, finish_search, heading, open_puzzle, siteswap_field, swap,
+  visit_puzzle,
+}
 import ./sample_puzzles { awkward_link }
 
 with test_tabs
@@ -8,7 +11,7 @@ test "a copied link opens the swapped pattern" {
   tab = open_tab("/")
   tab.click("Free play")
   swap(tab, "Ada, beat 2", "Ada, beat 3")
-  expect tab.value("Or write a siteswap") == "3p 4 2 3p 3 3 | 3p 3 3 3p 3 3"
+  expect tab.value(siteswap_field) == "3p 4 2 3p 3 3 | 3p 3 3 3p 3 3"
   tab.click("Copy link")
   query = (tab.copied() else "").cut('?').1 else ""
   expect charted(open_tab("/?{query}")) == "3p 4 2 3p 3 3 | 3p 3 3 3p 3 3"
@@ -29,12 +32,12 @@ test "choosing a classic starts afresh, even in mid-swap or for a second time" {
 test "a written siteswap is only juggled if it can be" {
   tab = open_tab("/")
   tab.click("Free play")
-  tab.type("Or write a siteswap", "4 3 3 2 | 3 3 3 3")
+  tab.type(siteswap_field, "4 3 3 2 | 3 3 3 3")
   expect tab.is_disabled("Juggle it")
-  tab.type("Or write a siteswap", "4p 4 4 4 | 4p 4 4 4")
+  tab.type(siteswap_field, "4p 4 4 4 | 4p 4 4 4")
   tab.click("Juggle it")
   expect charted(tab) == "4p 4 4 4 | 4p 4 4 4"
-  expect tab.is_focused("Or write a siteswap")
+  expect tab.is_focused(siteswap_field)
   expect tab.texts(css(".facts dd")) == ["8", "7", "4"]
 }
 
@@ -42,7 +45,7 @@ test "a link to a pattern that collides says so" {
   tab = open_tab("/?pattern=4-3-3-2_3-3-3-3")
   expect tab.is_visible("That pattern can’t be juggled here.")
   tab.click("Back to the show")
-  expect tab.texts(css("h1")) == ["Sticky fingers"]
+  expect heading(tab) == "Sticky fingers"
 }
 
 const form = "That isn’t in the form <3p 3 3|3p 3 3>, with Ada’s throws, a | and then Bo’s."
@@ -66,7 +69,7 @@ test "the field gives one reason for a refusal, and leaves the chart as it was" 
   tab = open_tab("/?pattern=3p-3-3-3_3p-3-3-3")
   swap(tab, "Ada, beat 2", "Ada, beat 3")
   for (text, reason) in refusals {
-    tab.type("Or write a siteswap", text)
+    tab.type(siteswap_field, text)
     tab.press("enter")
     expect tab.texts(css("form small")) == [reason] and tab.is_disabled("Juggle it")
     expect charted(tab) == "3p 4 2 3 | 3p 3 3 3" and not tab.is_disabled("Undo")
@@ -94,14 +97,14 @@ test "a short siteswap, typed or linked, gives its whole loop everywhere, and af
   (text, whole, clubs, ceiling) = shorthands[each(0..shorthands.size)]
   tab = open_tab("/?pattern=3p-3-3-3_3p-3-3-3")
   if each(true, false) {
-    tab.type("Or write a siteswap", text)
+    tab.type(siteswap_field, text)
     tab.click("Juggle it")
   } else {
     tab.visit("/?pattern={text.replace(" ", "%20")}")
   }
 
   for _ in 0..2 {
-    expect charted(tab) == whole and tab.value("Or write a siteswap") == whole
+    expect charted(tab) == whole and tab.value(siteswap_field) == whole
     facts = tab.texts(css(".facts dd"))
     expect facts[0] == clubs and facts[2] == ceiling
     tab.click("Copy link")
@@ -116,10 +119,10 @@ test "a short way to write the pattern on the chart is spelled out, and costs no
   tab = open_tab("/?pattern=3-3-3-3_3-3-3-3")
   swap(tab, "Ada, beat 1", "Bo, beat 1")
   swap(tab, "Ada, beat 3", "Bo, beat 3")
-  tab.type("Or write a siteswap", "<3p 3|3p 3>")
+  tab.type(siteswap_field, "<3p 3|3p 3>")
   if each(true, false) { tab.click("Juggle it") } else { tab.press("enter") }
-  expect tab.value("Or write a siteswap") == "3p 3 3p 3 | 3p 3 3p 3"
-  expect tab.is_focused("Or write a siteswap") and not tab.is_visible("Juggle it")
+  expect tab.value(siteswap_field) == "3p 3 3p 3 | 3p 3 3p 3"
+  expect tab.is_focused(siteswap_field) and not tab.is_visible("Juggle it")
   tab.click("Undo")
   expect charted(tab) == "3p 3 3 3 | 3p 3 3 3"
 }
@@ -146,7 +149,7 @@ test "Free play leaves the setting form for Three-count" {
   if each(false, true) { swap(tab, "Ada, beat 1", "Bo, beat 1") }
   tab.click("Set a puzzle")
   tab.click("Free play")
-  expect tab.texts(css("h1")) == ["Free play"] and charted(tab) == "3p 3 3 3p 3 3 | 3p 3 3 3p 3 3"
+  expect heading(tab) == "Free play" and charted(tab) == "3p 3 3 3p 3 3 | 3p 3 3 3p 3 3"
   swap(tab, "Ada, beat 2", "Ada, beat 3")
   expect charted(tab) == "3p 4 2 3p 3 3 | 3p 3 3 3p 3 3"
 }
@@ -169,7 +172,7 @@ test "from any form over any screen, Free play is as it is in a new tab, and Bac
   tab.press("ctrl+z")
   var forms: List<Form> = [:editor]
   if address.contains("pattern") {
-    tab.type("Or write a siteswap", "4p")
+    tab.type(siteswap_field, "4p")
     forms = each<List<Form>>([:setter], [:editor], [:setter, :editor])
   }
 
@@ -181,7 +184,7 @@ test "from any form over any screen, Free play is as it is in a new tab, and Bac
   is_new_address = tab.address() != three_count
   tab.click("Free play")
   expect tab.screen() == fresh.screen() and charted(tab) == charted(fresh)
-  expect (tab.attribute(css(".playhead"), "transform") else "").starts_with("translate(216.6")
+  expect beat_shown(tab) == 1
   if is_new_address {
     tab.back()
     finish_search()

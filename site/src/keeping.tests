@@ -3,7 +3,7 @@ import random
 import test_tabs { BrowserTab, css, open_tab }
 import ./notation
 import ./plain { Game, Move }
-import ./playing { ask_for_hint, charted, expect_board, play, swap }
+import ./playing { ask_for_hint, charted, expect_board, play, score, siteswap_field, swap }
 
 with test_tabs
 
@@ -33,7 +33,7 @@ test "Enter in the siteswap field, with nothing new in it, leaves the swaps to u
   tab = open_tab("/")
   tab.click("Free play")
   swap(tab, "Ada, beat 2", "Ada, beat 3")
-  tab.press_in("Or write a siteswap", "enter")
+  tab.press_in(siteswap_field, "enter")
   expect charted(tab) == made and not tab.is_disabled("Undo")
 }
 
@@ -42,7 +42,7 @@ test "an act's swaps outlast a reload" {
   swap(tab, "Ada, beat 1", "Bo, beat 1")
   tab.reload()
   expect charted(tab) == "3p 3 3 3 3 3 | 3p 3 3 3 3 3"
-  expect tab.texts(css(".score")) == ["1 swap · par 2"]
+  expect score(tab) == "1 swap · par 2"
 }
 
 // Each of these leaves the screen, and then comes back to it. Only free play has the last two.
@@ -66,7 +66,7 @@ fn go_round(edit tab: BrowserTab, detour: Detour) {
       tab.click("Chocolate bar")
     }
     :siteswap => {
-      tab.type("Or write a siteswap", "4 2 3 3 3 3 | 3 3 3 3 3 3")
+      tab.type(siteswap_field, "4 2 3 3 3 3 | 3 3 3 3 3 3")
       tab.press("enter")
     }
   }
@@ -122,5 +122,5 @@ test "saved swaps that make no sense cost no stars, and leave the act at its sta
   route = each("junk", "[[0,-1]]", "[[0,12]]", "[[0,7]]")
   tab.store(:local, "steal-my-clubs.routes", "\{\"by_act\":\{\"sticky-fingers\":{route}}}")
   tab.reload()
-  expect tab.texts(css(".score")) == ["0 swaps · par 1 · your best 1"]
+  expect score(tab) == "0 swaps · par 1 · your best 1"
 }

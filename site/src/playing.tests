@@ -3,6 +3,9 @@ import test_tabs { BrowserTab, css, open_tab, role, wait }
 import ./plain { Game, Move, Plain }
 import ./wording { slot_label }
 
+pub const siteswap_field = "Or write a siteswap"
+pub const title_field = "Title (optional)"
+
 pub fn swap(tab: BrowserTab, first: Str, second: Str) {
   tab.click(first)
   tab.click(second)
@@ -22,7 +25,31 @@ pub fn charted(tab: BrowserTab) -> Text {
   rows.join(" | ")
 }
 
+pub fn heading(tab: BrowserTab) -> Text { tab.texts(css("h1")).join(" and ") }
+pub fn score(tab: BrowserTab) -> Text { tab.texts(css(".score")).join("") }
 pub fn commentary(tab: BrowserTab) -> Text { tab.texts(css(".commentary")).join("") }
+
+// The beat whose throws the playhead is on, counting from 1. It's none between two beats.
+pub fn beat_shown(tab: BrowserTab) -> Int? {
+  playhead = x_of(tab, ".playhead")
+  for beat in 1..=tab.count(css(".throw[aria-label^='Ada']")) {
+    // A disc's place is rounded to a tenth.
+    if (x_of(tab, "[aria-label='Ada, beat {beat}'] > g") - playhead).abs() <= 0.05 { return beat }
+  }
+
+  none
+}
+
+// How far across a part of the chart or the stage has been placed.
+pub fn x_of(tab: BrowserTab, part: Str) -> F64 {
+  transform = tab.attribute(css(part), "transform") else panic("{part} isn't placed")
+  transform["translate(".size..].cut(')').0.cut(' ').0.to_float() else panic("{part} has no x")
+}
+
+// All that the browser has kept.
+pub fn saved(tab: BrowserTab) -> List<(Text, Text?)> {
+  tab.stored_keys(:local).map(key => (key, tab.stored(:local, key)))
+}
 
 // The slots whose throws have a class, such as "offered".
 pub fn marked(tab: BrowserTab, pattern: Plain, class: Str) -> List<Int> {
@@ -68,8 +95,6 @@ pub fn visit_puzzle(tab: BrowserTab, address: Str) {
   finish_search()
 }
 
-pub fn score(tab: BrowserTab) -> Text { tab.texts(css(".score")).join("") }
-
 // The path and query of the link that Copy link gives.
 pub fn copy_link(tab: BrowserTab) -> Text {
   tab.click("Copy link")
@@ -111,11 +136,32 @@ pub fn edit_row(tab: BrowserTab, row: Int) {
   finish_search()
 }
 
+// Gives the first row a title.
+pub fn rename(tab: BrowserTab, title: Str) {
+  edit_row(tab, 1)
+  tab.type(title_field, title)
+  tab.click("Save")
+}
+
+pub fn remove(tab: BrowserTab, title: Str) {
+  tab.click("Acts")
+  tab.click("Remove {title}")
+  tab.click("Remove")
+  expect tab.is_focused(css("#your-puzzles"))
+  tab.click("Close")
+}
+
+// What either form says of par now, and once its search is over.
+pub fn verdict(tab: BrowserTab) -> Text { tab.texts(css(".verdict")).join("") }
+
+pub fn answer(tab: BrowserTab) -> Text {
+  finish_search()
+  verdict(tab)
+}
+
 // The club is chosen first, since gold can't both tour and stay home, and that search is slow.
 pub fn add_ruby_home(tab: BrowserTab) {
   tab.click("Add a goal")
   tab.type("Goal 2: Club", "Ruby")
   tab.type("Goal 2", "Kept with its owner")
 }
-
-pub fn heading(tab: BrowserTab) -> Text { tab.texts(css("h1")).join(" and ") }

@@ -1,5 +1,5 @@
 import test_tabs { BrowserTab, css, open_tab }
-import ./playing { charted, swap }
+import ./playing { charted, heading, score, swap }
 
 with test_tabs
 
@@ -17,7 +17,7 @@ test "solving an act earns stars, and leads to a fresh one" {
   tab.click("Next act")
   expect charted(tab) == "3p 3 3 3 | 3p 3 3 3"
   expect tab.count(css(".picked, .applause")) == 0 and tab.is_disabled("Undo")
-  expect tab.texts(css(".score")) == ["0 swaps · par 1"]
+  expect score(tab) == "0 swaps · par 1"
 }
 
 test "a worse try leaves the best score, and a reload opens the first unsolved act" {
@@ -26,11 +26,11 @@ test "a worse try leaves the best score, and a reload opens the first unsolved a
   tab.click("Start over")
   solve_first_act_in_two(tab)
   tab.reload()
-  expect tab.texts(css("h1")) == ["Give it back"]
+  expect heading(tab) == "Give it back"
   tab.click("Acts")
   expect tab.texts(css(".total")) == ["3 of 48 stars"]
   tab.click(css("a[href$='lucky-seven']"))
-  expect tab.texts(css("h1")) == ["Lucky seven"]
+  expect heading(tab) == "Lucky seven"
   expect tab.count(css("dialog")) == 0 and tab.count(css(".club")) == 7
 }
 
@@ -46,7 +46,7 @@ test "a wrong address and unreadable scores still give a game" {
   tab = open_tab("/?act=nothing")
   tab.store(:local, "steal-my-clubs.scores", "junk")
   tab.reload()
-  expect tab.texts(css("h1")) == ["Sticky fingers"]
+  expect heading(tab) == "Sticky fingers"
 }
 
 test "an act can still be won when the browser has no room for its score" {
@@ -54,7 +54,7 @@ test "an act can still be won when the browser has no room for its score" {
   tab.set_storage_full(true)
   swap(tab, "Ada, beat 1", "Bo, beat 1")
   tab.click("Next act")
-  expect tab.texts(css("h1")) == ["Give it back"]
+  expect heading(tab) == "Give it back"
 }
 
 test "with every act solved, the page opens on the first" {
@@ -63,6 +63,5 @@ test "with every act solved, the page opens on the first" {
   tab.store(:local, "steal-my-clubs.scores", "\{\"fewest_swaps\":\{{bests}}}")
   tab.reload()
   tab.click("Acts")
-  expect tab.texts(css("h1")) == ["Sticky fingers"]
-    and tab.texts(css(".total")) == ["16 of 48 stars"]
+  expect heading(tab) == "Sticky fingers" and tab.texts(css(".total")) == ["16 of 48 stars"]
 }

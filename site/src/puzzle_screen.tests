@@ -1,7 +1,7 @@
 import test_tabs { css, open_tab, role }
 import ./playing {
-  ask_for_hint, charted, commentary, copy_link, finish_search, follow_hints, open_puzzle, score,
-  swap,
+  ask_for_hint, charted, commentary, copy_link, finish_search, follow_hints, heading, open_puzzle,
+  score, swap,
 }
 import ./sample_puzzles { awkward_link, awkward_title, win_gold_tour }
 
@@ -9,8 +9,7 @@ with test_tabs
 
 test "a link opens its puzzle, which plays as an act does" {
   tab = open_puzzle(awkward_link.replace("/?", each("/?", "/index.html?")))
-  expect tab.texts(css("h1")) == [awkward_title]
-    and tab.title() == "{awkward_title} · Steal My Clubs"
+  expect heading(tab) == awkward_title and tab.title() == "{awkward_title} · Steal My Clubs"
   expect tab.texts(css(".goal strong"))
     == ["Send the gold club through all four hands", "Keep the ruby club with Bo"]
   expect score(tab) == "0 swaps · par 3" and charted(tab) == "3p 3 3 3p 3 3 | 3p 3 3 3p 3 3"

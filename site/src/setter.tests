@@ -2,7 +2,10 @@ import test_tabs { BrowserTab, css, open_tab, role, wait }
 import ./classics { Classic }
 import ./goal_kinds { settable_goals }
 import ./plain { Plain }
-import ./playing { charted, copy_link, drawn_with, finish_search, open_puzzle, score, swap }
+import ./playing {
+  answer, charted, copy_link, drawn_with, finish_search, heading, open_puzzle, score, swap,
+  title_field, verdict,
+}
 import ./sample_puzzles { awkward_link, awkward_title }
 
 with test_tabs
@@ -13,13 +16,6 @@ fn start_setting(classic: Str) -> BrowserTab {
   tab.click(classic)
   tab.click("Set a puzzle")
   tab
-}
-
-fn verdict(tab: BrowserTab) -> Text { tab.texts(css(".verdict")).join("") }
-
-fn answer(tab: BrowserTab) -> Text {
-  finish_search()
-  verdict(tab)
 }
 
 fn is_offered(tab: BrowserTab) -> Bool { tab.is_visible("Play it") or tab.is_visible("Copy link") }
@@ -33,12 +29,12 @@ test "a setter's link is the one that a friend plays" {
   tab.type("Goal 2", "Kept with its owner")
   tab.type("Goal 2: Club", "Ruby")
   expect answer(tab) == "Par is 3."
-  tab.type("Title (optional)", awkward_title)
+  tab.type(title_field, awkward_title)
   expect copy_link(tab) == awkward_link and tab.stored_keys(:local).is_empty()
   tab.click("Play it")
   expect tab.address() == awkward_link and score(tab) == "0 swaps · par 3"
   tab.back()
-  expect tab.texts(css("h1")) == ["Free play"]
+  expect heading(tab) == "Free play"
 }
 
 test "the ceiling changes par, and the swaps on offer" {
@@ -88,8 +84,8 @@ test "a change takes par and the link away at once" {
   (field, choice) = each(("Ceiling", "4"), ("Goal 1: Club", "Ruby"), ("Goal 1", "Into one hand"))
   tab.type(field, choice)
   expect verdict(tab) == "Searching for par…" and not is_offered(tab)
-  tab.press_in("Title (optional)", "enter")
-  expect tab.texts(css("h1")) == ["Set a puzzle"]
+  tab.press_in(title_field, "enter")
+  expect heading(tab) == "Set a puzzle"
 }
 
 test "a search that's overtaken never answers" {
@@ -154,10 +150,10 @@ test "a letter that picks an option isn't also a shortcut" {
 test "a title of over forty characters gets no link" {
   tab = start_setting("Three-count")
   expect answer(tab) == "Par is 1."
-  tab.type("Title (optional)", "👩‍👩‍👧".repeat(41))
+  tab.type(title_field, "👩‍👩‍👧".repeat(41))
   expect tab.is_visible("A title can have 40 characters at most.") and not is_offered(tab)
-  tab.type("Title (optional)", "👩‍👩‍👧".repeat(40))
-  expect open_puzzle(copy_link(tab), browser: "friend").texts(css("h1")) == ["👩‍👩‍👧".repeat(40)]
+  tab.type(title_field, "👩‍👩‍👧".repeat(40))
+  expect heading(open_puzzle(copy_link(tab), browser: "friend")) == "👩‍👩‍👧".repeat(40)
 }
 
 test "setting starts from the chart, and cancelling leaves the chart, Undo and Redo as they were" {
@@ -180,5 +176,5 @@ test "setting starts from the chart, and cancelling leaves the chart, Undo and R
 test "going to another pattern ends the setting" {
   tab = start_setting("Chocolate bar")
   tab.back()
-  expect tab.texts(css("h1")) == ["Free play"] and charted(tab) == "2 2 2 2 | 2 2 2 2"
+  expect heading(tab) == "Free play" and charted(tab) == "2 2 2 2 | 2 2 2 2"
 }

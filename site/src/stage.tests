@@ -1,12 +1,11 @@
 import test_tabs { BrowserTab, css, open_blank_tab, open_tab, wait }
-import ./playing { swap }
+import ./playing { beat_shown, swap, x_of }
 
 with test_tabs
 
 // Ada stands at x = -185 and Bo at 185, and their right hands are on the left of the screen.
 fn hand_with_gold(tab: BrowserTab) -> Text {
-  transform = tab.attribute(css(".gold .club"), "transform") else panic("gold isn't placed")
-  x = transform["translate(".size..].cut(' ').0.to_float() else panic("gold has no x")
+  x = x_of(tab, ".gold .club")
   if x < -185.0 { "Ada R" } else if x < 0.0 { "Ada L" } else if x < 185.0 { "Bo R" } else { "Bo L" }
 }
 
@@ -24,7 +23,7 @@ test "after a swap, the gold club on the stage goes round all four hands" {
 
   // The chart agrees that gold is now on beat 4 of Bo's row.
   expect tab.attribute(css(".playhead .gold"), "cy") == "234"
-  expect (tab.attribute(css(".playhead"), "transform") else "").starts_with("translate(556.6")
+  expect beat_shown(tab) == 4
 }
 
 test "the clubs keep to the tempo, and stop when paused" {

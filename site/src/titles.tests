@@ -3,30 +3,19 @@ import random
 import test_tabs { BrowserTab, css, open_tab }
 import url
 import ./playing {
-  add_ruby_home, charted, copy_link, edit_row, finish_search, heading, listed, open_puzzle, score,
-  swap, visit_puzzle,
+  add_ruby_home, charted, copy_link, edit_row, finish_search, heading, listed, open_puzzle, remove,
+  rename, score, swap, title_field, visit_puzzle,
 }
 import ./sample_puzzles { won_zeo, zeo, zoe }
 
 with test_tabs
-
-// Gives the first row a title.
-fn rename(tab: BrowserTab, title: Str) {
-  edit_row(tab, 1)
-  tab.type("Title (optional)", title)
-  tab.click("Save")
-}
-
-fn remove(tab: BrowserTab) {
-  for button in ["Acts", css(".puzzles button.icon"), "Remove", "Close"] { tab.click(button) }
-}
 
 // Sets the puzzle that `zeo` links to.
 fn set_and_play(tab: BrowserTab, title: Str) {
   tab.click("Free play")
   tab.click("Set a puzzle")
   add_ruby_home(tab)
-  tab.type("Title (optional)", title)
+  tab.type(title_field, title)
   finish_search()
   tab.click("Play it")
 }
@@ -79,7 +68,7 @@ test "a saved title, even an empty one, holds in every tab until its row is remo
   visit_puzzle(second, zeo)
   expect heading(second) == "Untitled puzzle"
 
-  remove(second)
+  remove(second, "Untitled puzzle")
   visit_puzzle(second, zeo)
   expect heading(second) == "Zeo" and score(second) == "0 swaps · par 3"
   swap(second, "Ada, beat 1", "Bo, beat 1")
@@ -102,7 +91,7 @@ test "a title is saved with another ceiling too, and the old link opens the puzz
   tab = won_zeo()
   edit_row(tab, 1)
   tab.type("Ceiling", "5")
-  tab.type("Title (optional)", "Zoë")
+  tab.type(title_field, "Zoë")
   finish_search()
   tab.click("Save")
   visit_puzzle(tab, zeo.replace("ceiling=6", "ceiling=5"))
@@ -196,8 +185,8 @@ test "whatever two tabs do, a saved title only changes by Edit, Remove or a titl
         if titles.is_saved and not title.is_empty() { titles.row = title }
         titles.open(tab)
       }
-      :remove => if titles.row is not none {
-        remove(tab)
+      :remove => if titles.row is some(row) {
+        remove(tab, shown(row))
         titles = Titles {}
       }
     }

@@ -1,20 +1,12 @@
-import test_tabs { BrowserTab, css, open_tab, role }
+import test_tabs { css, open_tab, role }
 import ./playing {
-  charted, copy_link, finish_search, listed, open_puzzle, score, swap, visit_puzzle,
+  charted, copy_link, finish_search, listed, open_puzzle, remove, score, swap, visit_puzzle,
 }
 import ./sample_puzzles { awkward_link, awkward_title, four_count, win_gold_tour }
 
 with test_tabs
 
 const again = "/?puzzle=3p33_3p33&goals=ruby-home_gold-tours&title=Again&ceiling=6"
-
-fn remove(tab: BrowserTab, title: Str) {
-  tab.click("Acts")
-  tab.click("Remove {title}")
-  tab.click("Remove")
-  expect tab.is_focused(css("#your-puzzles"))
-  tab.click("Close")
-}
 
 test "a puzzle is listed from its first swap, and adds nothing to the acts' stars" {
   tab = open_puzzle(awkward_link)
