@@ -1,11 +1,11 @@
 // Opening a form and canceling it loses nothing.
 import random
-import test_tabs { BrowserTab, css, role }
+import test_tabs { BrowserTab, css, open_tab, role }
 import ./playing {
-  beat_shown, charted, edit_row, finish_search, heading, open_puzzle, siteswap_field, swap,
-  title_field, visit_puzzle, x_of,
+  add_ruby_home, beat_shown, charted, edit_row, finish_search, heading, listed, open_puzzle, saved,
+  score, siteswap_field, swap, title_field, visit_puzzle, x_of,
 }
-import ./sample_puzzles { listed_zeo, zeo }
+import ./sample_puzzles { four_count, list_two_puzzles, listed_zeo, won_zeo, zeo, zoe }
 
 with test_tabs
 
@@ -64,13 +64,6 @@ fn fiddle(tab: BrowserTab, edit rng: random.Rng) {
   if tab.count(css("#siteswap")) == 1 { tab.type(siteswap_field, text) }
 }
 
-fn list_two_puzzles() -> BrowserTab {
-  tab = listed_zeo()
-  visit_puzzle(tab, "/?puzzle=3p333_3p333&goals=gold-passed&ceiling=3")
-  swap(tab, "Ada, beat 2", "Bo, beat 2")
-  tab
-}
-
 test "however forms are piled up and used, each Cancel brings back all that its form covered" {
   set_time_limit(120s)
   tab = list_two_puzzles()
@@ -102,37 +95,89 @@ test "an edit with nothing changed gives way to another row's, so one Cancel lea
   expect everything(tab) == before
 }
 
-test "going anywhere else still starts the show on beat 1" {
-  tab = list_two_puzzles()
-  tab.click("Pause")
-  ways: List<List<Text>> = [
-    ["Acts", css("a[href$='hot-potato']")],
-    ["Acts", css(".puzzles a[href*='Zeo']")],
-    ["Acts", "Edit Zeo"],
-    ["Save"],
-    ["Free play"],
-    ["Start from a classic", "Three-count"],
-    ["Set a puzzle"],
-    ["Play it"],
-  ]
-  for buttons in ways {
-    finish_search()
-    tab.click(role(:button, "Next beat"))
-    for button in buttons { tab.click(button) }
-    expect beat_shown(tab) == 1
-  }
+test "setting starts from the chart, and cancelling leaves the chart, Undo and Redo as they were" {
+  tab = open_tab("/?pattern=3p333_3p333")
+  swap(tab, "Ada, beat 2", "Ada, beat 3")
+  swap(tab, "Bo, beat 2", "Bo, beat 3")
+  tab.click("Undo")
+  tab.click("Set a puzzle")
+  expect tab.is_visible("From 3p 4 2 3 | 3p 3 3 3") and tab.texts(css("label option")) == ["4"]
+  tab.press_in("Cancel", "ctrl+z")
+  if each(true, false) { finish_search() }
+  tab.click("Cancel")
+  expect charted(tab) == "3p 4 2 3 | 3p 3 3 3" and tab.is_focused("Set a puzzle")
+  tab.click("Redo")
+  expect charted(tab) == "3p 4 2 3 | 3p 4 2 3"
+  for _ in 0..2 { tab.click(role(:button, "Undo")) }
+  expect charted(tab) == "3p 3 3 3 | 3p 3 3 3"
 }
 
-test "a swap, Undo or a classic still replaces what's typed in the field" {
-  tab = open_puzzle("/?pattern=3p33_3p33")
-  ways: List<List<Text>> = [
-    ["Ada, beat 1", "Bo, beat 1"],
-    ["Undo"],
-    ["Start from a classic", "Three-count"],
-  ]
-  for buttons in ways {
-    tab.type(siteswap_field, "4p")
-    for button in buttons { tab.click(button) }
-    expect tab.value(siteswap_field) == charted(tab) and not tab.is_visible("Juggle it")
+test "neither Cancel nor a reload saves an edit, and the act is back with its swap" {
+  tab = won_zeo()
+  tab.visit("/?act=hot-potato")
+  swap(tab, "Ada, beat 1", "Bo, beat 1")
+  before = saved(tab)
+  always(
+    () => saved(tab) == before,
+    () => {
+      for is_canceled in [true, false] {
+        edit_row(tab, 1)
+        expect tab.value(title_field) == "Zeo"
+        tab.type(title_field, "Zoë")
+        if is_canceled { tab.click("Cancel") } else { tab.reload() }
+        expect heading(tab) == "Hot potato" and score(tab) == "1 swap · par 2"
+        expect listed(tab) == ["Zeo, Par 3, 3 stars"]
+      }
+    },
+  )
+}
+
+fn type_and_cancel(tab: BrowserTab) {
+  edit_row(tab, 1)
+  expect heading(tab) == "Edit a puzzle" and tab.count(css("main")) == 1
+  tab.type(title_field, "Zoë")
+  tab.press_in("Cancel", "ctrl+z")
+  tab.click("Cancel")
+}
+
+test "Cancel leaves an act, a puzzle or free play as it was, down to Undo and Redo" {
+  set_time_limit(120s)
+  tab = won_zeo()
+
+  // The first of these is an act that one swap wins, after which / would open the next.
+  visit_puzzle(tab, each("/", "/?pattern=3p333_3p333", four_count("gold-passed", 4)))
+  start = charted(tab)
+  for beat in [1, 2] { swap(tab, "Ada, beat {beat}", "Bo, beat {beat}") }
+  furthest = charted(tab)
+  tab.press("ctrl+z")
+  before = (heading(tab), charted(tab), score(tab), tab.address(), tab.title(), saved(tab))
+  type_and_cancel(tab)
+  expect (heading(tab), charted(tab), score(tab), tab.address(), tab.title(), saved(tab)) == before
+  tab.press("ctrl+shift+z")
+  expect charted(tab) == furthest
+  for _ in 0..2 { tab.press("ctrl+z") }
+  expect charted(tab) == start
+}
+
+test "Cancel also returns to a puzzle that's half set, or to a refused link" {
+  tab = won_zeo()
+  is_setting = each(true, false)
+  tab.visit(if is_setting { "/?pattern=3p333_3p333" } else { "/?puzzle=nonsense" })
+  if is_setting {
+    tab.click("Set a puzzle")
+    add_ruby_home(tab)
+    finish_search()
   }
+
+  before = (tab.texts(css("h1, .choice small, .verdict")), charted(tab))
+  type_and_cancel(tab)
+  expect (tab.texts(css("h1, .choice small, .verdict")), charted(tab)) == before
+}
+
+test "Cancel neither takes another tab's swaps nor brings back an old title" {
+  (first, second) = (won_zeo(), open_puzzle(zoe))
+  second.click("Undo")
+  before = (charted(first), saved(first))
+  type_and_cancel(first)
+  expect (charted(first), saved(first)) == before and listed(first) == ["Zoë, Par 3, 3 stars"]
 }

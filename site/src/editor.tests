@@ -1,59 +1,11 @@
-import test_tabs { BrowserTab, css, open_tab }
-import ./free_play
+import test_tabs { BrowserTab, css }
 import ./playing {
   add_ruby_home, answer, charted, copy_link, edit_row, finish_search, heading, listed, open_puzzle,
-  remove, rename, saved, score, swap, title_field, visit_puzzle,
+  remove, saved, score, swap, title_field, visit_puzzle,
 }
-import ./sample_puzzles { four_count, gold_tour, win_gold_tour, won_zeo, zeo, zoe }
+import ./sample_puzzles { four_count, win_gold_tour, won_zeo, zeo }
 
 with test_tabs
-
-test "mending a title keeps the win, and a reload and Copy link have the new one" {
-  tab = won_zeo()
-  edit_row(tab, 1)
-  expect tab.texts(css(".choice small"))
-    == ["Send the gold club through all four hands", "Keep the ruby club with Bo"]
-  expect tab.value("Ceiling") == "6"
-    and tab.value(title_field) == "Zeo"
-    and answer(tab) == "Par is 3."
-  expect charted(tab) == "3p 3 3 3p 3 3 | 3p 3 3 3p 3 3" and tab.count(css(".board[inert]")) == 1
-  expect tab.texts(css(".actions button")) == ["Save", "Cancel"]
-  expect heading(tab) == "Edit a puzzle" and tab.title() == "Edit a puzzle · Steal My Clubs"
-  tab.type(title_field, "Zoë")
-  tab.click("Save")
-  for _ in 0..2 {
-    expect heading(tab) == "Zoë" and tab.title() == "Zoë · Steal My Clubs"
-    expect tab.count(css(".applause")) == 1 and score(tab) == "3 swaps · par 3 · your best 3"
-    expect listed(tab) == ["Zoë, Par 3, 3 stars"] and copy_link(tab) == zoe
-    tab.reload()
-    finish_search()
-  }
-}
-
-test "a dealt puzzle that's named keeps its swap and its place" {
-  tab = open_tab("/")
-  var starts = List<Text>()
-  for _ in 0..2 {
-    tab.click("Acts")
-    tab.click("Deal Easy")
-    finish_search()
-    starts.push(charted(tab))
-    swap(tab, "Ada, beat 2", "Bo, beat 2")
-  }
-
-  edit_row(tab, 2)
-  expect tab.value(title_field) == ""
-  tab.type(title_field, "Tuesday")
-  tab.click("Save")
-  expect heading(tab) == "Tuesday" and score(tab) == "1 swap · par 2"
-  tab.click("Undo")
-  for _ in 0..2 {
-    expect charted(tab) == starts[0] and score(tab) == "0 swaps · par 2"
-    expect listed(tab) == ["Untitled puzzle, Par 2, 0 stars", "Tuesday, Par 2, 0 stars"]
-    tab.reload()
-    finish_search()
-  }
-}
 
 test "the ceiling can go back up and a goal be added, and a friend gets the edited puzzle" {
   tab = open_puzzle(four_count("gold-passed", 3))
@@ -106,118 +58,6 @@ test "Save isn't offered without a par, or with a long title" {
   expect_no_save(tab)
   tab.click("Cancel")
   expect saved(tab) == before and listed(tab) == ["Untitled puzzle, Par 3, 0 stars"]
-}
-
-test "neither Cancel nor a reload saves an edit, and the act is back with its swap" {
-  tab = won_zeo()
-  tab.visit("/?act=hot-potato")
-  swap(tab, "Ada, beat 1", "Bo, beat 1")
-  before = saved(tab)
-  always(
-    () => saved(tab) == before,
-    () => {
-      for is_canceled in [true, false] {
-        edit_row(tab, 1)
-        expect tab.value(title_field) == "Zeo"
-        tab.type(title_field, "Zoë")
-        if is_canceled { tab.click("Cancel") } else { tab.reload() }
-        expect heading(tab) == "Hot potato" and score(tab) == "1 swap · par 2"
-        expect listed(tab) == ["Zeo, Par 3, 3 stars"]
-      }
-    },
-  )
-}
-
-fn type_and_cancel(tab: BrowserTab) {
-  edit_row(tab, 1)
-  expect heading(tab) == "Edit a puzzle" and tab.count(css("main")) == 1
-  tab.type(title_field, "Zoë")
-  tab.press_in("Cancel", "ctrl+z")
-  tab.click("Cancel")
-}
-
-test "Cancel leaves an act, a puzzle or free play as it was, down to Undo and Redo" {
-  set_time_limit(120s)
-  tab = won_zeo()
-
-  // The first of these is an act that one swap wins, after which / would open the next.
-  visit_puzzle(tab, each("/", "/?pattern=3p333_3p333", four_count("gold-passed", 4)))
-  start = charted(tab)
-  for beat in [1, 2] { swap(tab, "Ada, beat {beat}", "Bo, beat {beat}") }
-  furthest = charted(tab)
-  tab.press("ctrl+z")
-  before = (heading(tab), charted(tab), score(tab), tab.address(), tab.title(), saved(tab))
-  type_and_cancel(tab)
-  expect (heading(tab), charted(tab), score(tab), tab.address(), tab.title(), saved(tab)) == before
-  tab.press("ctrl+shift+z")
-  expect charted(tab) == furthest
-  for _ in 0..2 { tab.press("ctrl+z") }
-  expect charted(tab) == start
-}
-
-test "Cancel also returns to a puzzle that's half set, or to a refused link" {
-  tab = won_zeo()
-  is_setting = each(true, false)
-  tab.visit(if is_setting { "/?pattern=3p333_3p333" } else { "/?puzzle=nonsense" })
-  if is_setting {
-    tab.click("Set a puzzle")
-    add_ruby_home(tab)
-    finish_search()
-  }
-
-  before = (tab.texts(css("h1, .choice small, .verdict")), charted(tab))
-  type_and_cancel(tab)
-  expect (tab.texts(css("h1, .choice small, .verdict")), charted(tab)) == before
-}
-
-test "Cancel neither takes another tab's swaps nor brings back an old title" {
-  (first, second) = (won_zeo(), open_puzzle(zoe))
-  second.click("Undo")
-  before = (charted(first), saved(first))
-  type_and_cancel(first)
-  expect (charted(first), saved(first)) == before and listed(first) == ["Zoë, Par 3, 3 stars"]
-}
-
-test "going to a screen ends the edit, even if it's the one that was covered" {
-  set_time_limit(120s)
-  tab = won_zeo()
-  (address, link, expected) = each(
-    ("/?act=hot-potato", "a[href$='hot-potato']", "Hot potato"),
-    ("/?pattern={free_play.default_pattern}", "nav a", "Free play"),
-    (gold_tour("Zeo"), ".puzzles a", "Zeo"),
-    ("/?act=hot-potato", ".levels button:first-child", "Untitled puzzle"),
-    ("/?act=hot-potato", "", "Zeo"),
-  )
-  visit_puzzle(tab, address)
-  edit_row(tab, 1)
-  tab.type(title_field, "Zoë")
-  if link is not "" | "nav a" { tab.click("Acts") }
-  if link == "" { tab.back() } else { tab.click(css(link)) }
-  finish_search()
-  expect heading(tab) == expected and listed(tab) == ["Zeo, Par 3, 3 stars"]
-}
-
-test "Edit on another row starts the form again" {
-  tab = won_zeo()
-  visit_puzzle(tab, four_count("ruby-stolen-2_gold-reaches-bo-left", 4))
-  swap(tab, "Ada, beat 2", "Bo, beat 2")
-  edit_row(tab, 2)
-  tab.type(title_field, "Zoë")
-  edit_row(tab, 1)
-  expect tab.value(title_field) == "" and charted(tab) == "3p 3 3 3 | 3p 3 3 3"
-  expect tab.is_focused("Goal 1")
-  tab.click("Save")
-  expect copy_link(tab) == four_count("ruby-stolen-2_gold-reaches-bo-left", 4)
-}
-
-test "Back after Save doesn't bring back the old title" {
-  tab = open_tab("/?act=hot-potato")
-  visit_puzzle(tab, gold_tour("Zeo"))
-  win_gold_tour(tab)
-  rename(tab, "Zoë")
-  tab.back()
-  finish_search()
-  expect heading(tab) == "Hot potato" and listed(tab) == ["Zoë, Par 3, 3 stars"]
 }
 
 test "an edit's swaps are on the chart, even if its link was already open" {

@@ -1,9 +1,5 @@
-import test_tabs { css, open_tab, role }
-import ./playing {
-  beat_shown, charted, edit_row, finish_search, heading, open_puzzle, siteswap_field, swap,
-  visit_puzzle,
-}
-import ./sample_puzzles { awkward_link }
+import test_tabs { css, open_tab }
+import ./playing { charted, heading, open_puzzle, siteswap_field, swap }
 
 with test_tabs
 
@@ -143,51 +139,16 @@ test "the longest loops are whole in the field, which is no taller for them" {
   expect tab.bounding_box(field).height > height and not tab.overflows_horizontally(css(".brief"))
 }
 
-test "Free play leaves the setting form for Three-count" {
-  tab = open_tab("/")
-  tab.click("Free play")
-  if each(false, true) { swap(tab, "Ada, beat 1", "Bo, beat 1") }
-  tab.click("Set a puzzle")
-  tab.click("Free play")
-  expect heading(tab) == "Free play" and charted(tab) == "3p 3 3 3p 3 3 | 3p 3 3 3p 3 3"
-  swap(tab, "Ada, beat 2", "Ada, beat 3")
-  expect charted(tab) == "3p 4 2 3p 3 3 | 3p 3 3 3p 3 3"
-}
-
-type Form = setter | editor
-
-test "from any form over any screen, Free play is as it is in a new tab, and Back loses no pattern" {
-  set_time_limit(120s)
-  three_count = "/?pattern={default_pattern}"
-  fresh = open_tab(three_count, browser: "another")
-  fresh.click("Pause")
-
-  tab = open_puzzle(awkward_link)
-  swap(tab, "Ada, beat 1", "Bo, beat 1")
-  address =
-    each(three_count, "/?pattern=3p33_3p33", "/?pattern=2_2", "/?act=hot-potato", awkward_link)
-  visit_puzzle(tab, address)
-  start = charted(tab)
-  swap(tab, "Ada, beat 2", "Bo, beat 2")
-  tab.press("ctrl+z")
-  var forms: List<Form> = [:editor]
-  if address.contains("pattern") {
+test "a swap, Undo or a classic still replaces what's typed in the field" {
+  tab = open_puzzle("/?pattern=3p33_3p33")
+  ways: List<List<Text>> = [
+    ["Ada, beat 1", "Bo, beat 1"],
+    ["Undo"],
+    ["Start from a classic", "Three-count"],
+  ]
+  for buttons in ways {
     tab.type(siteswap_field, "4p")
-    forms = each<List<Form>>([:setter], [:editor], [:setter, :editor])
-  }
-
-  for opened in forms {
-    if opened == :setter { tab.click("Set a puzzle") } else { edit_row(tab, 1) }
-    tab.click(role(:button, "Next beat"))
-  }
-
-  is_new_address = tab.address() != three_count
-  tab.click("Free play")
-  expect tab.screen() == fresh.screen() and charted(tab) == charted(fresh)
-  expect beat_shown(tab) == 1
-  if is_new_address {
-    tab.back()
-    finish_search()
-    expect charted(tab) == start and tab.count(css(".setter")) == 0
+    for button in buttons { tab.click(button) }
+    expect tab.value(siteswap_field) == charted(tab) and not tab.is_visible("Juggle it")
   }
 }

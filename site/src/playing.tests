@@ -159,9 +159,22 @@ pub fn answer(tab: BrowserTab) -> Text {
   verdict(tab)
 }
 
+pub fn can_be_played(tab: BrowserTab) -> Bool {
+  tab.is_visible("Play it") or tab.is_visible("Copy link")
+}
+
 // The club is chosen first, since gold can't both tour and stay home, and that search is slow.
 pub fn add_ruby_home(tab: BrowserTab) {
   tab.click("Add a goal")
   tab.type("Goal 2: Club", "Ruby")
   tab.type("Goal 2", "Kept with its owner")
+}
+
+// Opens the setting form on a classic, which replaced another pattern in free play.
+pub fn start_setting(classic: Str) -> BrowserTab {
+  tab = open_tab("/?pattern=2_2")
+  tab.click("Start from a classic")
+  tab.click(classic)
+  tab.click("Set a puzzle")
+  tab
 }

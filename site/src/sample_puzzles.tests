@@ -1,6 +1,6 @@
 // The puzzles that the page tests play, by their links.
 import test_tabs { BrowserTab }
-import ./playing { open_puzzle, swap }
+import ./playing { open_puzzle, swap, visit_puzzle }
 
 // One puzzle of par 3, under any title. This spells it as the page's own links do.
 pub fn gold_tour(encoded_title: Str) -> Text {
@@ -14,6 +14,9 @@ pub const awkward_link = gold_tour("Zo%C3%AB+%26+Bo%3A+100%25+%231%3F")
 
 // This is the same puzzle with a short siteswap, as someone might write it by hand.
 pub const zeo = "/?puzzle=3p33_3p33&goals=gold-tours_ruby-home&title=Zeo&ceiling=6"
+
+// And this has its goals in the other order.
+pub const again = "/?puzzle=3p33_3p33&goals=ruby-home_gold-tours&title=Again&ceiling=6"
 
 pub fn win_gold_tour(tab: BrowserTab) {
   swap(tab, "Ada, beat 1", "Bo, beat 1")
@@ -36,4 +39,12 @@ pub fn won_zeo() -> BrowserTab {
 
 pub fn four_count(goals: Str, ceiling: Int) -> Text {
   "/?puzzle=3p-3-3-3_3p-3-3-3&goals={goals}&ceiling={ceiling}"
+}
+
+// The first row is untitled, and the second is Zeo.
+pub fn list_two_puzzles() -> BrowserTab {
+  tab = listed_zeo()
+  visit_puzzle(tab, "/?puzzle=3p333_3p333&goals=gold-passed&ceiling=3")
+  swap(tab, "Ada, beat 2", "Bo, beat 2")
+  tab
 }

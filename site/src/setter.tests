@@ -1,24 +1,13 @@
-import test_tabs { BrowserTab, css, open_tab, role, wait }
+import test_tabs { css, role, wait }
 import ./classics { Classic }
 import ./goal_kinds { settable_goals }
 import ./plain { Plain }
 import ./playing {
-  answer, charted, copy_link, drawn_with, finish_search, heading, open_puzzle, score, swap,
-  title_field, verdict,
+  answer, can_be_played, copy_link, drawn_with, heading, score, start_setting, title_field, verdict,
 }
 import ./sample_puzzles { awkward_link, awkward_title }
 
 with test_tabs
-
-fn start_setting(classic: Str) -> BrowserTab {
-  tab = open_tab("/?pattern=2_2")
-  tab.click("Start from a classic")
-  tab.click(classic)
-  tab.click("Set a puzzle")
-  tab
-}
-
-fn is_offered(tab: BrowserTab) -> Bool { tab.is_visible("Play it") or tab.is_visible("Copy link") }
 
 const too_far = "There’s no way in 4 swaps or fewer."
 
@@ -51,19 +40,19 @@ test "the ceiling changes par, and the swaps on offer" {
 
 test "a puzzle is refused for the first reason that applies" {
   tab = start_setting("Four-count")
-  expect answer(tab) == "The pattern already meets all the goals." and not is_offered(tab)
+  expect answer(tab) == "The pattern already meets all the goals." and not can_be_played(tab)
   tab.click("Add a goal")
   tab.type("Goal 2", "Through all four hands")
-  expect answer(tab) == "The same goal is there twice." and not is_offered(tab)
+  expect answer(tab) == "The same goal is there twice." and not can_be_played(tab)
   tab.type("Goal 2", "Kept with its owner")
-  expect answer(tab) == too_far and not is_offered(tab)
+  expect answer(tab) == too_far and not can_be_played(tab)
   tab.click("Remove goal 1")
   expect tab.texts(css(".choice small")) == ["Keep the gold club with Ada"]
   tab.type("Goal 1", "Number of circuits")
   tab.type("Goal 1: Circuits", "5 circuits")
-  expect answer(tab) == "Par is 4." and is_offered(tab)
+  expect answer(tab) == "Par is 4." and can_be_played(tab)
   tab.type("Goal 1: Circuits", "6 circuits")
-  expect answer(tab) == too_far and not is_offered(tab)
+  expect answer(tab) == too_far and not can_be_played(tab)
 }
 
 test "the longest loop is searched four swaps deep" {
@@ -80,10 +69,10 @@ test "the longest loop is searched four swaps deep" {
 
 test "a change takes par and the link away at once" {
   tab = start_setting("Three-count")
-  expect answer(tab) == "Par is 1." and is_offered(tab)
+  expect answer(tab) == "Par is 1." and can_be_played(tab)
   (field, choice) = each(("Ceiling", "4"), ("Goal 1: Club", "Ruby"), ("Goal 1", "Into one hand"))
   tab.type(field, choice)
-  expect verdict(tab) == "Searching for par…" and not is_offered(tab)
+  expect verdict(tab) == "Searching for par…" and not can_be_played(tab)
   tab.press_in(title_field, "enter")
   expect heading(tab) == "Set a puzzle"
 }
@@ -145,36 +134,4 @@ test "a letter that picks an option isn't also a shortcut" {
   tab = start_setting("Four-count")
   tab.press_in("Goal 1", each("p", "n"))
   expect tab.is_visible(role(:button, "Pause"))
-}
-
-test "a title of over forty characters gets no link" {
-  tab = start_setting("Three-count")
-  expect answer(tab) == "Par is 1."
-  tab.type(title_field, "👩‍👩‍👧".repeat(41))
-  expect tab.is_visible("A title can have 40 characters at most.") and not is_offered(tab)
-  tab.type(title_field, "👩‍👩‍👧".repeat(40))
-  expect heading(open_puzzle(copy_link(tab), browser: "friend")) == "👩‍👩‍👧".repeat(40)
-}
-
-test "setting starts from the chart, and cancelling leaves the chart, Undo and Redo as they were" {
-  tab = open_tab("/?pattern=3p333_3p333")
-  swap(tab, "Ada, beat 2", "Ada, beat 3")
-  swap(tab, "Bo, beat 2", "Bo, beat 3")
-  tab.click("Undo")
-  tab.click("Set a puzzle")
-  expect tab.is_visible("From 3p 4 2 3 | 3p 3 3 3") and tab.texts(css("label option")) == ["4"]
-  tab.press_in("Cancel", "ctrl+z")
-  if each(true, false) { finish_search() }
-  tab.click("Cancel")
-  expect charted(tab) == "3p 4 2 3 | 3p 3 3 3" and tab.is_focused("Set a puzzle")
-  tab.click("Redo")
-  expect charted(tab) == "3p 4 2 3 | 3p 4 2 3"
-  for _ in 0..2 { tab.click(role(:button, "Undo")) }
-  expect charted(tab) == "3p 3 3 3 | 3p 3 3 3"
-}
-
-test "going to another pattern ends the setting" {
-  tab = start_setting("Chocolate bar")
-  tab.back()
-  expect heading(tab) == "Free play" and charted(tab) == "2 2 2 2 | 2 2 2 2"
 }

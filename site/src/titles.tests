@@ -1,12 +1,12 @@
-// A title that's saved in Edit outranks any link's.
+// How long a title may be, and which one a puzzle goes by.
 import random
 import test_tabs { BrowserTab, css, open_tab }
 import url
 import ./playing {
-  add_ruby_home, charted, copy_link, edit_row, finish_search, heading, listed, open_puzzle, remove,
-  rename, score, swap, title_field, visit_puzzle,
+  add_ruby_home, answer, can_be_played, charted, copy_link, edit_row, finish_search, heading,
+  listed, open_puzzle, remove, rename, score, start_setting, swap, title_field, visit_puzzle,
 }
-import ./sample_puzzles { won_zeo, zeo, zoe }
+import ./sample_puzzles { again, awkward_link, gold_tour, win_gold_tour, won_zeo, zeo, zoe }
 
 with test_tabs
 
@@ -18,6 +18,90 @@ fn set_and_play(tab: BrowserTab, title: Str) {
   tab.type(title_field, title)
   finish_search()
   tab.click("Play it")
+}
+
+test "a title of over forty characters gets no link" {
+  tab = start_setting("Three-count")
+  expect answer(tab) == "Par is 1."
+  tab.type(title_field, "👩‍👩‍👧".repeat(41))
+  expect tab.is_visible("A title can have 40 characters at most.") and not can_be_played(tab)
+  tab.type(title_field, "👩‍👩‍👧".repeat(40))
+  expect heading(open_puzzle(copy_link(tab), browser: "friend")) == "👩‍👩‍👧".repeat(40)
+}
+
+test "the same puzzle shares its best and swaps under the last title, until it's removed" {
+  tab = open_puzzle(awkward_link)
+  win_gold_tour(tab)
+  visit_puzzle(tab, again)
+  expect score(tab) == "3 swaps · par 3 · your best 3" and tab.count(css(".applause")) == 1
+  visit_puzzle(tab, awkward_link.replace("ceiling=6", "ceiling=7"))
+  expect listed(tab) == ["Again, Par 3, 3 stars"]
+  visit_puzzle(tab, again)
+  remove(tab, "Again")
+  for _ in 0..2 {
+    expect score(tab) == "0 swaps · par 3" and tab.is_disabled("Undo") and listed(tab) == []
+    visit_puzzle(tab, again)
+  }
+
+  swap(tab, "Ada, beat 1", "Bo, beat 1")
+  expect listed(tab) == ["Again, Par 3, 0 stars"]
+}
+
+test "mending a title keeps the win, and a reload and Copy link have the new one" {
+  tab = won_zeo()
+  edit_row(tab, 1)
+  expect tab.texts(css(".choice small"))
+    == ["Send the gold club through all four hands", "Keep the ruby club with Bo"]
+  expect tab.value("Ceiling") == "6"
+    and tab.value(title_field) == "Zeo"
+    and answer(tab) == "Par is 3."
+  expect charted(tab) == "3p 3 3 3p 3 3 | 3p 3 3 3p 3 3" and tab.count(css(".board[inert]")) == 1
+  expect tab.texts(css(".actions button")) == ["Save", "Cancel"]
+  expect heading(tab) == "Edit a puzzle" and tab.title() == "Edit a puzzle · Steal My Clubs"
+  tab.type(title_field, "Zoë")
+  tab.click("Save")
+  for _ in 0..2 {
+    expect heading(tab) == "Zoë" and tab.title() == "Zoë · Steal My Clubs"
+    expect tab.count(css(".applause")) == 1 and score(tab) == "3 swaps · par 3 · your best 3"
+    expect listed(tab) == ["Zoë, Par 3, 3 stars"] and copy_link(tab) == zoe
+    tab.reload()
+    finish_search()
+  }
+}
+
+test "a dealt puzzle that's named keeps its swap and its place" {
+  tab = open_tab("/")
+  var starts = List<Text>()
+  for _ in 0..2 {
+    tab.click("Acts")
+    tab.click("Deal Easy")
+    finish_search()
+    starts.push(charted(tab))
+    swap(tab, "Ada, beat 2", "Bo, beat 2")
+  }
+
+  edit_row(tab, 2)
+  expect tab.value(title_field) == ""
+  tab.type(title_field, "Tuesday")
+  tab.click("Save")
+  expect heading(tab) == "Tuesday" and score(tab) == "1 swap · par 2"
+  tab.click("Undo")
+  for _ in 0..2 {
+    expect charted(tab) == starts[0] and score(tab) == "0 swaps · par 2"
+    expect listed(tab) == ["Untitled puzzle, Par 2, 0 stars", "Tuesday, Par 2, 0 stars"]
+    tab.reload()
+    finish_search()
+  }
+}
+
+test "Back after Save doesn't bring back the old title" {
+  tab = open_tab("/?act=hot-potato")
+  visit_puzzle(tab, gold_tour("Zeo"))
+  win_gold_tour(tab)
+  rename(tab, "Zoë")
+  tab.back()
+  finish_search()
+  expect heading(tab) == "Hot potato" and listed(tab) == ["Zoë, Par 3, 3 stars"]
 }
 
 test "a dealt puzzle keeps its name when Back leads to the link that it was dealt with" {

@@ -2,11 +2,9 @@ import test_tabs { css, open_tab, role }
 import ./playing {
   charted, copy_link, finish_search, listed, open_puzzle, remove, score, swap, visit_puzzle,
 }
-import ./sample_puzzles { awkward_link, awkward_title, four_count, win_gold_tour }
+import ./sample_puzzles { again, awkward_link, awkward_title, four_count, win_gold_tour }
 
 with test_tabs
-
-const again = "/?puzzle=3p33_3p33&goals=ruby-home_gold-tours&title=Again&ceiling=6"
 
 test "a puzzle is listed from its first swap, and adds nothing to the acts' stars" {
   tab = open_puzzle(awkward_link)
@@ -24,24 +22,6 @@ test "a puzzle is listed from its first swap, and adds nothing to the acts' star
   tab.click(css(".puzzles a"))
   finish_search()
   expect score(tab) == "3 swaps · par 3 · your best 3" and copy_link(tab) == awkward_link
-}
-
-test "the same puzzle shares its best and swaps under the last title, until it's removed" {
-  tab = open_puzzle(awkward_link)
-  win_gold_tour(tab)
-  visit_puzzle(tab, again)
-  expect score(tab) == "3 swaps · par 3 · your best 3" and tab.count(css(".applause")) == 1
-  visit_puzzle(tab, awkward_link.replace("ceiling=6", "ceiling=7"))
-  expect listed(tab) == ["Again, Par 3, 3 stars"]
-  visit_puzzle(tab, again)
-  remove(tab, "Again")
-  for _ in 0..2 {
-    expect score(tab) == "0 swaps · par 3" and tab.is_disabled("Undo") and listed(tab) == []
-    visit_puzzle(tab, again)
-  }
-
-  swap(tab, "Ada, beat 1", "Bo, beat 1")
-  expect listed(tab) == ["Again, Par 3, 0 stars"]
 }
 
 test "puzzles that differ only in their ceilings are scored apart, and can be told apart" {
