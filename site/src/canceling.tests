@@ -1,9 +1,9 @@
 // Opening a form and canceling it loses nothing.
 import random
-import test_tabs { BrowserTab, css, open_tab, role }
+import test_tabs { BrowserTab, css, open_tab, role, wait }
 import ./playing {
-  add_ruby_home, beat_shown, charted, edit_row, finish_search, heading, listed, open_puzzle, saved,
-  score, siteswap_field, swap, title_field, visit_puzzle, x_of,
+  add_ruby_home, ask_for_hint, beat_shown, charted, edit_row, finish_search, heading, listed,
+  open_puzzle, saved, score, siteswap_field, swap, title_field, verdict, visit_puzzle, x_of,
 }
 import ./sample_puzzles { four_count, list_two_puzzles, listed_zeo, won_zeo, zeo, zoe }
 
@@ -180,4 +180,45 @@ test "Cancel neither takes another tab's swaps nor brings back an old title" {
   before = (charted(first), saved(first))
   type_and_cancel(first)
   expect (charted(first), saved(first)) == before and listed(first) == ["Zoë, Par 3, 3 stars"]
+}
+
+test "Edit on the same row keeps the form, and one Cancel brings back a held throw and a hint" {
+  tab = listed_zeo()
+  tab.visit("/?act=hot-potato")
+  ask_for_hint(tab)
+  tab.click("Ada, beat 1")
+  edit_row(tab, 1)
+  tab.type(title_field, "Zoë")
+  tab.type("Ceiling", "5")
+  edit_row(tab, 1)
+  expect tab.value(title_field) == "Zoë" and tab.value("Ceiling") == "5"
+  tab.click("Cancel")
+  expect heading(tab) == "Hot potato" and tab.count(css(".picked [aria-label='Ada, beat 1']")) == 1
+  expect tab.is_visible(css(".hinted [aria-label='Bo, beat 1'] .ring"))
+  expect listed(tab) == ["Zeo, Par 3, 0 stars"]
+}
+
+test "a tempo that's chosen in either form lasts, but playing there doesn't" {
+  tab = listed_zeo()
+  tab.click("Pause")
+  tab.click("Free play")
+  for _ in 0..2 { tab.click(role(:button, "Next beat")) }
+  for (is_editing, tempo) in [(false, "60"), (true, "200")] {
+    if is_editing { edit_row(tab, 1) } else { tab.click("Set a puzzle") }
+    tab.type("Tempo", tempo)
+    tab.click(role(:button, "Play"))
+    wait(1s)
+    tab.click("Cancel")
+    expect beat_shown(tab) == 3 and tab.is_visible(role(:button, "Play"))
+    expect tab.value("Tempo") == tempo
+  }
+}
+
+test "the setting form's search goes on under an edit, so its par is there after Cancel" {
+  tab = listed_zeo()
+  for button in ["Free play", "Set a puzzle"] { tab.click(button) }
+  expect verdict(tab) == "Searching for par…"
+  edit_row(tab, 1)
+  tab.click("Cancel")
+  expect verdict(tab) == "Par is 1."
 }

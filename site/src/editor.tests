@@ -1,7 +1,7 @@
 import test_tabs { BrowserTab, css }
 import ./playing {
-  add_ruby_home, answer, charted, copy_link, edit_row, finish_search, heading, listed, open_puzzle,
-  remove, saved, score, swap, title_field, visit_puzzle,
+  add_ruby_home, answer, charted, copy_link, costs, edit_row, finish_search, heading, listed,
+  open_puzzle, remove, saved, score, swap, title_field, visit_puzzle,
 }
 import ./sample_puzzles { four_count, win_gold_tour, won_zeo, zeo }
 
@@ -112,11 +112,6 @@ test "the keyboard can edit, save and cancel" {
   expect tab.is_focused("Acts")
   tab.press("ctrl+z")
   expect score(tab) == "2 swaps · par 3 · your best 3"
-}
-
-fn costs(tab: BrowserTab) -> List<Text> {
-  finish_search()
-  tab.texts(css(".costs p"))
 }
 
 fn fewer_stars(left: Int) -> Text {

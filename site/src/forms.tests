@@ -2,10 +2,10 @@
 import test_tabs { css, open_tab, role }
 import ./free_play { default_pattern }
 import ./playing {
-  beat_shown, charted, copy_link, edit_row, finish_search, heading, listed, open_puzzle,
-  siteswap_field, start_setting, swap, title_field, visit_puzzle,
+  beat_shown, charted, copy_link, edit_row, finish_search, heading, listed, open_puzzle, rename,
+  score, siteswap_field, start_setting, swap, title_field, visit_puzzle,
 }
-import ./sample_puzzles { awkward_link, four_count, gold_tour, won_zeo }
+import ./sample_puzzles { awkward_link, four_count, gold_tour, listed_zeo, won_zeo }
 
 with test_tabs
 
@@ -94,4 +94,34 @@ test "from any form over any screen, Free play is as it is in a new tab, and Bac
     finish_search()
     expect charted(tab) == start and tab.count(css(".setter")) == 0
   }
+}
+
+test "an edit hides a refusal, and saving one over the setting form closes both forms" {
+  tab = listed_zeo()
+  refusal = "It takes 9 clubs, and 8 is the most."
+  tab.visit("/?pattern=5_4")
+  edit_row(tab, 1)
+  expect heading(tab) == "Edit a puzzle" and not tab.is_visible(refusal)
+  tab.click("Cancel")
+  expect tab.is_visible(refusal) and tab.address() == "/?pattern=5_4"
+
+  tab.click("Free play")
+  swap(tab, "Ada, beat 2", "Ada, beat 3")
+  tab.click("Set a puzzle")
+  rename(tab, "Zoë")
+  expect heading(tab) == "Zoë" and score(tab) == "1 swap · par 3"
+  tab.back()
+  expect heading(tab) == "Free play" and charted(tab) == "3p 4 2 3p 3 3 | 3p 3 3 3p 3 3"
+}
+
+test "with Three-count on the chart, Free play only starts afresh if a form is open" {
+  tab = open_tab("/")
+  tab.click("Free play")
+  swap(tab, "Ada, beat 2", "Ada, beat 3")
+  tab.click("Undo")
+  tab.type(siteswap_field, "4p")
+  tab.click("Free play")
+  expect tab.value(siteswap_field) == "4p" and tab.is_enabled("Redo")
+  for button in ["Set a puzzle", "Free play"] { tab.click(button) }
+  expect tab.value(siteswap_field) == "3p 3 3 3p 3 3 | 3p 3 3 3p 3 3" and tab.is_disabled("Redo")
 }

@@ -159,6 +159,12 @@ pub fn answer(tab: BrowserTab) -> Text {
   verdict(tab)
 }
 
+// What the editing form says that Save would cost.
+pub fn costs(tab: BrowserTab) -> List<Text> {
+  finish_search()
+  tab.texts(css(".costs p"))
+}
+
 pub fn can_be_played(tab: BrowserTab) -> Bool {
   tab.is_visible("Play it") or tab.is_visible("Copy link")
 }

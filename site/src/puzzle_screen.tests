@@ -20,6 +20,14 @@ test "a link opens its puzzle, which plays as an act does" {
   expect tab.count(css(".applause")) == 0 and follow_hints(tab) == 1
 }
 
+test "the README's example is won in two swaps" {
+  tab = open_puzzle("/?puzzle=3p333_3p333&goals=gold-passed&ceiling=4")
+  expect heading(tab) == "Untitled puzzle" and score(tab) == "0 swaps · par 2"
+  swap(tab, "Ada, beat 1", "Bo, beat 2")
+  swap(tab, "Bo, beat 1", "Ada, beat 2")
+  expect charted(tab) == "4p 2 3 3 | 4p 2 3 3" and tab.count(css(".applause .earned")) == 3
+}
+
 test "until par is found, the page says so, and only the chart is locked" {
   tab = open_tab(awkward_link)
   expect tab.is_visible("Searching for par…") and tab.count(css(".club")) == 6

@@ -1,6 +1,6 @@
 // The puzzles that the page tests play, by their links.
 import test_tabs { BrowserTab }
-import ./playing { open_puzzle, swap, visit_puzzle }
+import ./playing { add_ruby_home, finish_search, open_puzzle, swap, title_field, visit_puzzle }
 
 // One puzzle of par 3, under any title. This spells it as the page's own links do.
 pub fn gold_tour(encoded_title: Str) -> Text {
@@ -22,6 +22,16 @@ pub fn win_gold_tour(tab: BrowserTab) {
   swap(tab, "Ada, beat 1", "Bo, beat 1")
   swap(tab, "Ada, beat 1", "Bo, beat 2")
   swap(tab, "Ada, beat 4", "Bo, beat 4")
+}
+
+// Sets that puzzle in free play.
+pub fn set_gold_tour(tab: BrowserTab, title: Str) {
+  tab.click("Free play")
+  tab.click("Set a puzzle")
+  add_ruby_home(tab)
+  tab.type(title_field, title)
+  finish_search()
+  tab.click("Play it")
 }
 
 // A new tab in which Zeo has had its first swap, and so is in Your puzzles.

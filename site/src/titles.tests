@@ -3,22 +3,14 @@ import random
 import test_tabs { BrowserTab, css, open_tab }
 import url
 import ./playing {
-  add_ruby_home, answer, can_be_played, charted, copy_link, edit_row, finish_search, heading,
-  listed, open_puzzle, remove, rename, score, start_setting, swap, title_field, visit_puzzle,
+  answer, can_be_played, charted, copy_link, costs, edit_row, finish_search, heading, listed,
+  open_puzzle, remove, rename, score, start_setting, swap, title_field, visit_puzzle,
 }
-import ./sample_puzzles { again, awkward_link, gold_tour, win_gold_tour, won_zeo, zeo, zoe }
+import ./sample_puzzles {
+  again, awkward_link, gold_tour, listed_zeo, set_gold_tour, win_gold_tour, won_zeo, zeo, zoe,
+}
 
 with test_tabs
-
-// Sets the puzzle that `zeo` links to.
-fn set_and_play(tab: BrowserTab, title: Str) {
-  tab.click("Free play")
-  tab.click("Set a puzzle")
-  add_ruby_home(tab)
-  tab.type(title_field, title)
-  finish_search()
-  tab.click("Play it")
-}
 
 test "a title of over forty characters gets no link" {
   tab = start_setting("Three-count")
@@ -163,9 +155,9 @@ test "a saved title, even an empty one, holds in every tab until its row is remo
 test "setting the same puzzle replaces its saved title, if it's given one" {
   tab = won_zeo()
   rename(tab, "Zoë")
-  set_and_play(tab, each("", "  "))
+  set_gold_tour(tab, each("", "  "))
   expect heading(tab) == "Zoë"
-  set_and_play(tab, "Gift")
+  set_gold_tour(tab, "Gift")
   expect listed(tab) == ["Gift, Par 3, 3 stars"]
   visit_puzzle(tab, zeo)
   expect heading(tab) == "Gift" and listed(tab) == ["Gift, Par 3, 3 stars"]
@@ -193,6 +185,51 @@ test "a row from before titles were saved keeps its stars and swaps, and takes a
   expect listed(tab) == ["Zoë, Par 3, 3 stars"]
   visit_puzzle(tab, zeo)
   expect score(tab) == "1 swap · par 3 · your best 3" and listed(tab) == ["Zeo, Par 3, 3 stars"]
+}
+
+test "a row that has a saved title opens with it, and with its best and swaps" {
+  tab = open_tab("/")
+  tab.store(
+    :local,
+    "steal-my-clubs.puzzles",
+    `{"entries":{"3p-3-3-3p-3-3_3p-3-3-3p-3-3 6 gold-tours ruby-home":{"query":`
+      + `"puzzle=3p-3-3-3p-3-3_3p-3-3-3p-3-3&goals=gold-tours_ruby-home&title=Mine&ceiling=6",`
+      + `"par":3,"turn":2,"best":3,"route":[[0,1],[0,3]],"saved_title":"Mine"}}}`,
+  )
+  visit_puzzle(tab, zeo)
+  expect heading(tab) == "Mine" and score(tab) == "2 swaps · par 3 · your best 3"
+  expect charted(tab) == "4p 3 3 3p 3 3 | 3 2p 3 3p 3 3" and listed(tab) == ["Mine, Par 3, 3 stars"]
+  swap(tab, "Ada, beat 4", "Bo, beat 4")
+  expect tab.count(css(".applause .earned")) == 3
+}
+
+test "Save with nothing changed still saves the title, and another link keeps its address" {
+  tab = listed_zeo()
+  edit_row(tab, 1)
+  tab.click("Save")
+  ann = zeo.replace("Zeo", "Ann")
+  visit_puzzle(tab, ann)
+  expect heading(tab) == "Zeo" and tab.title() == "Zeo · Steal My Clubs" and tab.address() == ann
+  expect listed(tab) == ["Zeo, Par 3, 0 stars"] and copy_link(tab) == gold_tour("Zeo")
+}
+
+test "joining two rows names the other by its saved title, and then saves the edited row's" {
+  low = "/?puzzle=3p333_3p333&goals=gold-passed&title=Low&ceiling=3"
+  tab = open_puzzle(low)
+  swap(tab, "Ada, beat 2", "Bo, beat 2")
+  rename(tab, "Mine")
+  visit_puzzle(tab, low)
+  visit_puzzle(tab, low.replace("Low&ceiling=3", "High&ceiling=4"))
+  swap(tab, "Ada, beat 3", "Bo, beat 3")
+  edit_row(tab, 1)
+  tab.type("Ceiling", "3")
+  expect costs(tab)
+    == ["You already have this puzzle as “Mine”. Saving makes them one row, with that one’s swaps."]
+  tab.click("Save")
+  expect listed(tab) == ["High, Par 3, 0 stars"] and score(tab) == "1 swap · par 3"
+  expect charted(tab) == "3p 3p 3 3 | 3p 3p 3 3"
+  visit_puzzle(tab, low)
+  expect heading(tab) == "High"
 }
 
 type Step = open | reload | back_and_forward | swap | rename | set | remove
@@ -265,7 +302,7 @@ test "whatever two tabs do, a saved title only changes by Edit, Remove or a titl
         titles = Titles { row: title, is_saved: true }
       }
       :set => {
-        set_and_play(tab, title)
+        set_gold_tour(tab, title)
         if titles.is_saved and not title.is_empty() { titles.row = title }
         titles.open(tab)
       }
