@@ -11,7 +11,7 @@ footer {
 }
 
 /* There's always room for two lines, so the buttons stay put as the words change. */
-.words { position: relative; flex: 1 1 20rem; }
+.words { flex: 1 1 20rem; }
 .commentary { display: flex; align-items: center; min-height: 2lh; margin: 0; }
 .tools { display: flex; flex-wrap: wrap; justify-content: end; gap: 0.25rem; margin-inline-start: auto; }
 

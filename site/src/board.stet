@@ -3,7 +3,7 @@ import icons { Icon }
 import ./attempt { Attempt }
 import ./chart { Chart }
 import ./hands { Slot }
-import ./sharing { CopyNotice }
+import ./sharing { WithCopyNotice }
 import ./wording
 
 // The children go beside Undo.
@@ -11,20 +11,17 @@ pub view Board(edit attempt: Attempt, is_locked: Bool, children: view()) {
   var pointed: Slot? = none
   live commentary = wording.commentary(@attempt, @pointed)
 
-  task uncover_commentary {
-    restart on @commentary, @attempt.pattern()
-
-    sharing.dismiss()
-  }
-
   <section class="board panel" inert={is_locked}>
     <Chart attempt={@attempt} pointed={edit @pointed} on.pick={@attempt.pick(value)}/>
     <footer>
       <div class="words">
-        <p class="commentary" role="status">
-          if is_locked { "The chart is locked for now." } else { "{@commentary}" }
-        </p>
-        if not is_locked { <CopyNotice/> }
+        if is_locked {
+          <p class="commentary" role="status">"The chart is locked for now."</p>
+        } else {
+          <WithCopyNotice subject={(@commentary, @attempt.pattern())}>
+            <p class="commentary" role="status">{@commentary}</p>
+          </WithCopyNotice>
+        }
       </div>
       <div class="tools">
         children()

@@ -10,7 +10,6 @@
 .fields label { margin: 0; }
 
 /* There's always room for a verdict, and Cancel keeps to its corner, so neither moves in a search. */
-.words { position: relative; }
 .verdict { display: flex; align-items: center; gap: 0.5rem; min-height: 2lh; margin: 0; }
 .verdict strong { color: var(--gold); font-size: 1.15rem; }
 .actions { display: flex; flex-wrap: wrap; gap: 0.25rem; }

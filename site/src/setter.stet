@@ -11,7 +11,7 @@ import ./puzzle { Draft, Goals, Puzzle, Title, Verdict, max_goals, title_of }
 import ./puzzle_link { Link }
 import ./puzzle_screen
 import ./puzzle_wording
-import ./sharing { CopyLink, CopyNotice }
+import ./sharing { CopyLink, WithCopyNotice }
 import ./siteswap { unrestricted }
 import ./theater { Rehearsal }
 
@@ -103,12 +103,6 @@ pub view PuzzleForm(
     @judged = (asked, await background.run(() => asked.judge()))
   }
 
-  task uncover_verdict {
-    restart on @draft, @fields.text
-
-    sharing.dismiss()
-  }
-
   fn add_goal() {
     unused = Kind.all.first_where(kind => not @fields.choices.any(choice => choice.kind == kind))
     @fields.choices.push(Choice { kind: unused else panic("every kind is in use") })
@@ -164,7 +158,7 @@ pub view PuzzleForm(
           {puzzle_wording.describe_flaw(:long_title)}
         </small>
       }
-      <div class="words">
+      <WithCopyNotice subject={(@draft, @fields.text)}>
         <p class="verdict" role="status">
           match @verdict {
             none => { <span class="spinner"></span>{puzzle_wording.searching} }
@@ -172,8 +166,7 @@ pub view PuzzleForm(
             some(:refused(objection)) => "{puzzle_wording.describe_objection(objection)}"
           }
         </p>
-        <CopyNotice/>
-      </div>
+      </WithCopyNotice>
       <div class="actions">
         if @chosen is some((puzzle, title)) { offer(puzzle, title) }
         <button type="button" class="ghost cancel" on.click={on.cancel()}>"Cancel"</button>

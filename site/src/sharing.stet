@@ -6,7 +6,7 @@ type Outcome = copied | refused(link: Text)
 
 var outcome: Outcome? = none
 
-pub fn dismiss() { @outcome = none }
+fn dismiss() { @outcome = none }
 
 // A refusal stays, since its link has to be copied by hand.
 task fade {
@@ -22,17 +22,26 @@ pub view CopyLink(query: Str) {
   </button>
 }
 
-// This takes the place of the words in its parent, so that it covers no control and moves nothing.
-// Its owner calls `dismiss` when those words, or the link, change.
-pub view CopyNotice() {
-  <div class="copy-notice" class.shown={@outcome is not none} role="status">
-    match @outcome {
-      none => {}
-      some(:copied) => <p class="success"><Icon name={icons.circle_check}/>"Link copied."</p>
-      some(:refused(link)) => <p>
-        "This browser wouldn’t copy it. The link is " <span>{link}</span>
-      </p>
-    }
+// The children are some words, whose place the notice takes, so that it covers no control and moves
+// nothing. It goes as soon as `subject`, which is whatever they and the link tell of, changes.
+pub view WithCopyNotice<T: Equal + Copy + Owned>(subject: T, children: view()) {
+  task uncover_words {
+    restart on subject
+
+    dismiss()
+  }
+
+  <div class="coverable">
+    children()
+    <div class="copy-notice" class.shown={@outcome is not none} role="status">
+      match @outcome {
+        none => {}
+        some(:copied) => <p class="success"><Icon name={icons.circle_check}/>"Link copied."</p>
+        some(:refused(link)) => <p>
+          "This browser wouldn’t copy it. The link is " <span>{link}</span>
+        </p>
+      }
+    </div>
   </div>
 }
 

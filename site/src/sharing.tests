@@ -1,5 +1,5 @@
 import test_tabs { css, wait }
-import ./playing { finish_search, open_puzzle, score, swap }
+import ./playing { finish_search, open_puzzle, score, swap, title_field }
 import ./sample_puzzles { zeo }
 
 with test_tabs
@@ -49,8 +49,8 @@ test "wherever a link is copied, the message is announced, in view, and covers a
 test "the message goes after five seconds, or sooner if there's something else to say" {
   tab = open_puzzle("/?pattern=3p33_3p33")
   tab.click("Pause")
-  ending = each("time", "a pick", "another screen", "another goal")
-  if ending == "another goal" { tab.click("Set a puzzle") }
+  ending = each("time", "a pick", "another screen", "another goal", "a title")
+  if ending is "another goal" | "a title" { tab.click("Set a puzzle") }
   finish_search()
   for _ in 0..2 {
     tab.click("Copy link")
@@ -62,7 +62,8 @@ test "the message goes after five seconds, or sooner if there's something else t
     "time" => wait(1100ms)
     "a pick" => tab.click("Ada, beat 1")
     "another screen" => tab.click("Set a puzzle")
-    else => tab.type("Goal 1: Club", "Ruby")
+    "another goal" => tab.type("Goal 1: Club", "Ruby")
+    else => tab.type(title_field, "Gift")
   }
 
   expect not tab.is_visible("Link copied.")
