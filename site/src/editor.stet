@@ -1,16 +1,17 @@
 // Editing a listed puzzle. The form covers the screen that's on stage, which keeps its state and
 // its address, so going back to it neither loses nor saves anything.
 import router
+import ./choices { Choices }
 import ./playback { Bookmark }
 import ./progress
 import ./puzzle { Puzzle, Title }
+import ./puzzle_form { PuzzleForm }
 import ./puzzle_link { Link }
 import ./puzzle_screen
 import ./puzzle_wording
 import ./revision { Revision }
-import ./setter { Fields, PuzzleForm }
 
-type Edit { link: Link, fields: Fields, covered: Bookmark }
+type Edit { link: Link, choices: Choices, covered: Bookmark }
 
 // The last is on screen. Any before it had been changed when Edit was pressed on another row.
 var edits: List<Edit> = []
@@ -18,9 +19,9 @@ pub live is_open = not @edits.is_empty()
 
 pub fn open(link: Link) {
   if @edits.last()?.link != link {
-    if @edits.last() is some(last) and last.fields == Fields(last.link) { cancel() }
+    if @edits.last() is some(last) and last.choices == Choices(last.link) { cancel() }
     covered = playback.set_aside()
-    @edits.push(Edit { link, fields: Fields(link), covered })
+    @edits.push(Edit { link, choices: Choices(link), covered })
   }
 
   Window.focus("goal-1")
@@ -42,10 +43,10 @@ pub view Editor() {
   link = @edits.last()?.link else return
 
   // allow(old-index): edits only come and go at the end, and the form never writes after a wait.
-  <EditForm key={link.query()} link={link} fields={edit @edits[@edits.size - 1].fields}/>
+  <EditForm key={link.query()} link={link} choices={edit @edits[@edits.size - 1].choices}/>
 }
 
-view EditForm(link: Link, edit fields: Fields) {
+view EditForm(link: Link, edit choices: Choices) {
   fn save(after: Puzzle, title: Title) {
     revision = Revision { before: link.draft, after, title }
     progress.revise_puzzle(revision)
@@ -62,8 +63,7 @@ view EditForm(link: Link, edit fields: Fields) {
   <title>"Edit a puzzle · Steal My Clubs"</title>
   <PuzzleForm
     heading="Edit a puzzle"
-    start={link.draft.start}
-    fields={edit @fields}
+    choices={edit @choices}
     is_editor={true}
     on.accept={save(value.0, value.1)}
     on.cancel={go_back()}

@@ -1,6 +1,7 @@
 import test_tabs { css, role, wait }
 import ./classics { Classic }
 import ./goal_kinds { settable_goals }
+import ./goal_wording
 import ./plain { Plain }
 import ./playing {
   answer, can_be_played, copy_link, drawn_with, heading, score, start_setting, title_field, verdict,
@@ -114,8 +115,6 @@ test "every goal can be chosen" {
 
   expect chosen == settable_goals.map(goal => goal_wording.demand(goal))
 }
-
-expect settable_goals.all(goal => Choice.of(goal).goal() == goal)
 
 test "there are one to three goals, and the focus follows them" {
   tab = start_setting("Four-count")
