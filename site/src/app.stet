@@ -15,8 +15,7 @@ import ./playbill { Playbill }
 import ./progress
 import ./puzzle_link
 import ./puzzle_screen { PuzzleScreen }
-import ./siteswap_link
-import ./wording
+import ./screens
 
 var shows_playbill = false
 var shows_help = false
@@ -37,7 +36,7 @@ view Frame(children: view()) {
         <a
           class="button ghost"
           href="/?pattern={free_play.default_pattern}"
-          on.click={if not opens_elsewhere(event) { free_play.leave_forms() }}
+          on.click={if not opens_elsewhere(event) { free_play.leave_forms(event) }}
         >
           <Icon name={icons.shuffle}/>"Free play"
         </a>
@@ -65,20 +64,13 @@ view Show(act: Text = "", pattern: Text = "") at "/" in Frame {
   // This isn't live, or solving an act would whisk it away.
   var opening_act = progress.first_unsolved() else 0
   live index = program.find_where(candidate => candidate.id == act) else @opening_act
-  live query = puzzle_screen.shown_query
 
-  if puzzle_link.is_meant(@query) {
-    <PuzzleScreen key={@query} query={@query}/>
+  if puzzle_link.is_meant(screens.shown_query) {
+    <PuzzleScreen query={screens.shown_query}/>
   } else if pattern.is_empty() {
     <ActScreen key={@index} index={@index} on.finale={@shows_playbill = true}/>
   } else {
-    match siteswap_link.read(pattern) {
-      :accepted(linked) => <FreePlay key={free_play.fresh_starts} linked={linked}/>
-      :refused(fault) => <Dropped
-        message="That pattern can’t be juggled here."
-        reason={wording.describe_fault(fault)}
-      />
-    }
+    <FreePlay siteswap={pattern}/>
   }
 }
 

@@ -2,7 +2,7 @@
 import ./background
 import ./dealer { Level }
 import ./progress
-import ./puzzle_screen
+import ./screens
 
 // A deal is called off when the buttons go, or when another is asked for.
 pub view DealButtons(levels: [Level], on.dealt, class: Literal = "") {
@@ -15,7 +15,7 @@ pub view DealButtons(levels: [Level], on.dealt, class: Literal = "") {
     (listed, seed) = (progress.puzzles.keys(), Random.below(1 << 52))
     puzzle = await background.run(() => dealer.deal(level, listed, seed))
     @dealing = none
-    puzzle_screen.open(puzzle, "")
+    screens.play(puzzle, "")
     await on.dealt()
   }
 

@@ -7,9 +7,9 @@ import ./progress
 import ./puzzle { Puzzle, Title }
 import ./puzzle_form { PuzzleForm }
 import ./puzzle_link { Link }
-import ./puzzle_screen
 import ./puzzle_wording
 import ./revision { Revision }
+import ./screens
 
 type Edit { link: Link, choices: Choices, covered: Bookmark }
 
@@ -50,7 +50,7 @@ view EditForm(link: Link, edit choices: Choices) {
   fn save(after: Puzzle, title: Title) {
     revision = Revision { before: link.draft, after, title }
     progress.revise_puzzle(revision)
-    puzzle_screen.open_revised(revision)
+    screens.play_revised(revision)
     close()
     Window.focus("acts")
   }

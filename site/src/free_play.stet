@@ -4,10 +4,12 @@ import router
 import widgets/menus
 import ./attempt { Attempt }
 import ./classics { Classic }
+import ./dropped { Dropped }
 import ./editor
 import ./notation
 import ./pattern { Pattern }
 import ./playback { Bookmark }
+import ./screens
 import ./setter { Setter }
 import ./sharing { CopyLink }
 import ./siteswap_link
@@ -20,7 +22,6 @@ fn address_of(pattern: Pattern) -> Href { "/?pattern={siteswap_link.encode(patte
 
 // Free play's show, while the setting form covers it.
 var covered: Bookmark? = none
-pub var fresh_starts = 0
 
 task stop_setting_on_leaving {
   restart on router.url
@@ -29,58 +30,56 @@ task stop_setting_on_leaving {
 }
 
 // The Free play button may link to the very screen that a form covers, and so change no address.
-pub fn leave_forms() {
-  if @covered is not none or editor.is_open { @fresh_starts += 1 }
+pub fn leave_forms(click: PointerEvent) {
+  if @covered is none and not editor.is_open { return }
   @covered = none
   editor.close()
+
+  // The link would only be followed once the screen that's being left had started afresh too.
+  click.prevent_default()
+  screens.start_afresh()
+  router.push("/?pattern={default_pattern}")
+}
+
+pub view FreePlay(siteswap: Str) {
+  match siteswap_link.read(siteswap) {
+    :accepted(linked) => <Improvising key={screens.fresh_starts} linked={linked}/>
+    :refused(fault) => <Dropped
+      message="That pattern can’t be juggled here."
+      reason={wording.describe_fault(fault)}
+    />
+  }
+}
+
+// This is a step that Back undoes. The control that was used is made anew with the screen, so its
+// successor gets the focus.
+fn load(pattern: Pattern, control: Str) {
+  screens.start_afresh()
+  router.step(address_of(pattern))
+  Window.focus(control)
 }
 
 // `linked` is the pattern in the address. That follows each swap, so a reload, Back or a bookmark
-// finds what the player made. This has to be keyed by `fresh_starts`.
-pub view FreePlay(linked: Pattern) {
+// finds what the player made.
+view Improvising(linked: Pattern) {
   var attempt = Attempt(linked)
-
-  // Each pattern that's loaded gets a new theater, since it may have other beats and clubs.
-  var loads = 0
 
   // The siteswap field's text is kept here, since a form takes the field away.
   var text = notation.of_pattern(linked)
 
-  fn begin(pattern: Pattern) {
-    @attempt = Attempt(pattern)
-    @loads += 1
-  }
+  task open_the_show { playback.rewind() }
 
-  task open_the_show {
-    restart on @loads
-
-    playback.rewind()
-  }
-
-  task spell_out_pattern {
-    restart on @attempt.pattern(), @loads
+  task follow_chart {
+    restart on @attempt.pattern()
 
     @text = notation.of_pattern(@attempt.pattern())
+    if linked != @attempt.pattern() { router.replace(address_of(@attempt.pattern())) }
   }
 
   task follow_address {
     restart on linked
 
-    if linked != @attempt.pattern() { begin(linked) }
-  }
-
-  task keep_address {
-    restart on @attempt.pattern()
-
-    if linked != @attempt.pattern() { router.replace(address_of(@attempt.pattern())) }
-  }
-
-  // This is a step that Back undoes. The control that was used is replaced with the theater, so its
-  // successor gets the focus.
-  fn load(pattern: Pattern, control: Str) {
-    begin(pattern)
-    router.step(address_of(pattern))
-    Window.focus(control)
+    if linked != @attempt.pattern() { screens.start_afresh() }
   }
 
   fn start_setting() {
@@ -98,7 +97,7 @@ pub view FreePlay(linked: Pattern) {
   if @covered is some(bookmark) {
     <Setter pattern={@attempt.pattern()} on.cancel={stop_setting(bookmark)}/>
   } else {
-    <Theater key={@loads} attempt={edit @attempt}>
+    <Theater attempt={edit @attempt}>
       view brief() {
         <hgroup>
           <p class="eyebrow">"After the show"</p>

@@ -1,5 +1,4 @@
 // The puzzle that a link gives.
-import router
 import ./attempt { Attempt }
 import ./background
 import ./challenge { Challenge }
@@ -9,56 +8,25 @@ import ./dropped { Dropped }
 import ./goals { are_met }
 import ./playback
 import ./progress
-import ./puzzle { Puzzle, Title, Verdict }
-import ./puzzle_link { Link, id_of }
+import ./puzzle { Puzzle }
+import ./puzzle_link { Link }
 import ./puzzle_wording
-import ./revision { Revision }
+import ./screens
 import ./sharing { CopyLink }
 import ./theater { Rehearsal }
 
 const refusal = "That puzzle can’t be played."
 
-// The puzzle that was last set, dealt or edited, which needs no second search.
-var fresh: Puzzle? = none
-
-// Saving an edit can change a puzzle's swaps and not its address, so each one opens it anew.
-var revisions = 0
-
-pub live shown_query = router.shown_url().cut('#').0.cut('?').1 else ""
-
-pub fn open(puzzle: Puzzle, title: Title) {
-  @fresh = puzzle
-  router.push(Link { draft: puzzle.draft, title }.address())
-}
-
-pub fn open_revised(revision: Revision) {
-  @fresh = revision.after
-  @revisions += 1
-
-  // Back shouldn't lead to the puzzle that was just edited, as it was before.
-  ids = [id_of(revision.before), id_of(revision.after.draft)]
-  if puzzle_link.read(@shown_query) is :accepted(shown) and ids.has(id_of(shown.draft)) {
-    router.replace(revision.link().address())
-  } else {
-    router.push(revision.link().address())
-  }
-}
-
-// This has to be keyed by its query.
 pub view PuzzleScreen(query: Str) {
   match puzzle_link.read(query) {
-    :accepted(link) => <Opening key={@revisions} link={progress.titled(link)}/>
+    :accepted(link) => <Opening key={(query, screens.fresh_starts)} link={progress.titled(link)}/>
     :refused(flaw) => <Dropped message={refusal} reason={puzzle_wording.describe_flaw(flaw)}/>
   }
 }
 
 // Anyone can write a link, so its puzzle is judged as a setter's is.
 view Opening(link: Link) {
-  var verdict: Verdict? = if @fresh is some(puzzle) and puzzle.draft == link.draft {
-    :accepted(puzzle)
-  } else {
-    none
-  }
+  var verdict = screens.known_verdict(link.draft)
 
   task open_the_show { playback.rewind() }
 

@@ -5,7 +5,7 @@ import ./progress
 import ./puzzle { Draft, Puzzle, Title }
 import ./puzzle_form { PuzzleForm }
 import ./puzzle_link { Link }
-import ./puzzle_screen
+import ./screens
 import ./sharing { CopyLink }
 
 pub view Setter(pattern: Pattern, on.cancel) {
@@ -13,7 +13,7 @@ pub view Setter(pattern: Pattern, on.cancel) {
 
   fn play(puzzle: Puzzle, title: Title) {
     progress.set_puzzle(Link { draft: puzzle.draft, title })
-    puzzle_screen.open(puzzle, title)
+    screens.play(puzzle, title)
   }
 
   <PuzzleForm
