@@ -6,8 +6,9 @@ import widgets/dialog
 import widgets/tooltips
 import ./act_screen { ActScreen }
 import ./acts { program }
+import ./classics { Classic }
 import ./dropped { Dropped }
-import ./editor { Editor }
+import ./forms { Forms }
 import ./free_play { FreePlay }
 import ./help { Help }
 import ./keys
@@ -17,6 +18,8 @@ import ./puzzle_link
 import ./puzzle_screen { PuzzleScreen }
 import ./screens
 
+const free_play_address = free_play.address_of(Classic.three_count.unrestricted())
+
 var shows_playbill = false
 var shows_help = false
 
@@ -25,6 +28,17 @@ fn opens_elsewhere(click: PointerEvent) -> Bool {
   click.ctrl or click.meta or click.shift or click.alt
 }
 
+// With no form open, this is a link like any other. Otherwise it's followed here, or the screen
+// that's being left would start afresh too.
+fn go_to_free_play(click: PointerEvent) {
+  if not forms.is_open or opens_elsewhere(click) { return }
+  click.prevent_default()
+  forms.close_all()
+  screens.start_afresh()
+  router.push(free_play_address)
+}
+
+// The children are the screen that the address names, which any open form covers.
 view Frame(children: view()) {
   <div class="app dark" on.keydown={keys.hear(event)}>
     <header>
@@ -33,11 +47,7 @@ view Frame(children: view()) {
         <button id="acts" class="ghost" on.click={@shows_playbill = true}>
           <Icon name={icons.ticket}/>"Acts"
         </button>
-        <a
-          class="button ghost"
-          href="/?pattern={free_play.default_pattern}"
-          on.click={if not opens_elsewhere(event) { free_play.leave_forms(event) }}
-        >
+        <a class="button ghost" href={free_play_address} on.click={go_to_free_play(event)}>
           <Icon name={icons.shuffle}/>"Free play"
         </a>
         <button
@@ -51,8 +61,20 @@ view Frame(children: view()) {
       </nav>
     </header>
     children()
-    <Editor/>
-    if @shows_playbill { <Playbill on.close={@shows_playbill = false}/> }
+    <Forms/>
+    if @shows_playbill {
+      <Playbill
+        on.follow={
+          @shows_playbill = false
+          forms.close_edits()
+        }
+        on.edit={
+          @shows_playbill = false
+          forms.open_editor(value)
+        }
+        on.close={@shows_playbill = false}
+      />
+    }
     if @shows_help { <Help on.close={@shows_help = false}/> }
     <dialog.ConfirmDialog/>
     <tooltips.Tooltips/>

@@ -3,6 +3,7 @@ import icons { Icon }
 import ./applause { Applause }
 import ./attempt { Attempt }
 import ./background
+import ./forms { Coverable }
 import ./goal_wording
 import ./goals { Goal, are_met }
 import ./pattern { Pattern }
@@ -33,28 +34,30 @@ pub view Challenge(
     @attempt.give_hint(route, par)
   }
 
-  <Theater attempt={edit @attempt}>
-    view brief() {
-      heading()
-      <ul class="goals">
-        for i, goal in goals key i { <GoalRow goal={goal} pattern={@attempt.pattern()}/> }
-      </ul>
-      <p class="score">
-        <strong>{@attempt.swaps().with_noun("swap", "swaps")}</strong>" · par {par}"
-        if best is some(fewest) { " · your best {fewest}" }
-      </p>
-      if not tip.is_empty() { <p class="tip">{tip}</p> }
-    }
-    view tools() {
-      children()
-      <button class="ghost" disabled={@is_solved} on.click={@attempt.ask_for_hint()}>
-        <Icon name={icons.lightbulb}/>"Hint"
-      </button>
-    }
-    if @is_solved {
-      <Applause par={par} swaps={@attempt.swaps()}>encore()</Applause>
-    }
-  </Theater>
+  <Coverable>
+    <Theater attempt={edit @attempt}>
+      view brief() {
+        heading()
+        <ul class="goals">
+          for i, goal in goals key i { <GoalRow goal={goal} pattern={@attempt.pattern()}/> }
+        </ul>
+        <p class="score">
+          <strong>{@attempt.swaps().with_noun("swap", "swaps")}</strong>" · par {par}"
+          if best is some(fewest) { " · your best {fewest}" }
+        </p>
+        if not tip.is_empty() { <p class="tip">{tip}</p> }
+      }
+      view tools() {
+        children()
+        <button class="ghost" disabled={@is_solved} on.click={@attempt.ask_for_hint()}>
+          <Icon name={icons.lightbulb}/>"Hint"
+        </button>
+      }
+      if @is_solved {
+        <Applause par={par} swaps={@attempt.swaps()}>encore()</Applause>
+      }
+    </Theater>
+  </Coverable>
 }
 
 view GoalRow(goal: Goal, pattern: Pattern) {

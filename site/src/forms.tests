@@ -1,6 +1,5 @@
 // Leaving a form in any way but Cancel, which canceling.tests has.
 import test_tabs { css, open_tab, role }
-import ./free_play { default_pattern }
 import ./playing {
   beat_shown, charted, copy_link, edit_row, finish_search, heading, listed, open_puzzle, rename,
   score, siteswap_field, start_setting, swap, title_field, visit_puzzle,
@@ -9,12 +8,15 @@ import ./sample_puzzles { awkward_link, four_count, gold_tour, listed_zeo, won_z
 
 with test_tabs
 
+// This is where the Free play button links to.
+const three_count = "/?pattern=3p-3-3-3p-3-3_3p-3-3-3p-3-3"
+
 test "going to a screen ends the edit, even if it's the one that was covered" {
   set_time_limit(120s)
   tab = won_zeo()
   (address, link, expected) = each(
     ("/?act=hot-potato", "a[href$='hot-potato']", "Hot potato"),
-    ("/?pattern={default_pattern}", "nav a", "Free play"),
+    (three_count, "nav a", "Free play"),
     (gold_tour("Zeo"), ".puzzles a", "Zeo"),
     ("/?act=hot-potato", ".levels button:first-child", "Untitled puzzle"),
     ("/?act=hot-potato", "", "Zeo"),
@@ -58,11 +60,8 @@ test "Free play leaves the setting form for Three-count" {
   expect charted(tab) == "3p 4 2 3p 3 3 | 3p 3 3 3p 3 3"
 }
 
-type Form = setter | editor
-
 test "from any form over any screen, Free play is as it is in a new tab, and Back loses no pattern" {
   set_time_limit(120s)
-  three_count = "/?pattern={default_pattern}"
   fresh = open_tab(three_count, browser: "another")
   fresh.click("Pause")
 
@@ -74,14 +73,14 @@ test "from any form over any screen, Free play is as it is in a new tab, and Bac
   start = charted(tab)
   swap(tab, "Ada, beat 2", "Bo, beat 2")
   tab.press("ctrl+z")
-  var forms: List<Form> = [:editor]
+  var purposes: List<Purpose> = [:editing]
   if address.contains("pattern") {
     tab.type(siteswap_field, "4p")
-    forms = each<List<Form>>([:setter], [:editor], [:setter, :editor])
+    purposes = each<List<Purpose>>([:setting], [:editing], [:setting, :editing])
   }
 
-  for opened in forms {
-    if opened == :setter { tab.click("Set a puzzle") } else { edit_row(tab, 1) }
+  for purpose in purposes {
+    if purpose == :setting { tab.click("Set a puzzle") } else { edit_row(tab, 1) }
     tab.click(role(:button, "Next beat"))
   }
 

@@ -5,41 +5,17 @@ import widgets/menus
 import ./attempt { Attempt }
 import ./classics { Classic }
 import ./dropped { Dropped }
-import ./editor
+import ./forms { Coverable }
 import ./notation
 import ./pattern { Pattern }
-import ./playback { Bookmark }
+import ./playback
 import ./screens
-import ./setter { Setter }
 import ./sharing { CopyLink }
 import ./siteswap_link
 import ./theater { Theater }
 import ./wording
 
-pub const default_pattern = siteswap_link.encode(Classic.three_count.unrestricted())
-
-fn address_of(pattern: Pattern) -> Href { "/?pattern={siteswap_link.encode(pattern)}" }
-
-// Free play's show, while the setting form covers it.
-var covered: Bookmark? = none
-
-task stop_setting_on_leaving {
-  restart on router.url
-
-  @covered = none
-}
-
-// The Free play button may link to the very screen that a form covers, and so change no address.
-pub fn leave_forms(click: PointerEvent) {
-  if @covered is none and not editor.is_open { return }
-  @covered = none
-  editor.close()
-
-  // The link would only be followed once the screen that's being left had started afresh too.
-  click.prevent_default()
-  screens.start_afresh()
-  router.push("/?pattern={default_pattern}")
-}
+pub fn address_of(pattern: Pattern) -> Href { "/?pattern={siteswap_link.encode(pattern)}" }
 
 pub view FreePlay(siteswap: Str) {
   match siteswap_link.read(siteswap) {
@@ -82,21 +58,8 @@ view Improvising(linked: Pattern) {
     if linked != @attempt.pattern() { screens.start_afresh() }
   }
 
-  fn start_setting() {
-    @covered = playback.set_aside()
-    Window.focus("goal-1")
-  }
-
-  fn stop_setting(bookmark: Bookmark) {
-    playback.resume(bookmark)
-    @covered = none
-    Window.focus("set-a-puzzle")
-  }
-
   <title>"Free play · Steal My Clubs"</title>
-  if @covered is some(bookmark) {
-    <Setter pattern={@attempt.pattern()} on.cancel={stop_setting(bookmark)}/>
-  } else {
+  <Coverable>
     <Theater attempt={edit @attempt}>
       view brief() {
         <hgroup>
@@ -117,7 +80,7 @@ view Improvising(linked: Pattern) {
           pattern={@attempt.pattern()}
           on.load={load(value, "siteswap")}
         />
-        <button id="set-a-puzzle" on.click={start_setting()}>
+        <button id="set-a-puzzle" on.click={forms.open_setter(@attempt.pattern())}>
           <Icon name={icons.puzzle}/>"Set a puzzle"
         </button>
       }
@@ -125,7 +88,7 @@ view Improvising(linked: Pattern) {
         <CopyLink query="pattern={siteswap_link.encode(@attempt.pattern())}"/>
       }
     </Theater>
-  }
+  </Coverable>
 }
 
 view SiteswapForm(edit text: Text, pattern: Pattern, on.load: Pattern) {

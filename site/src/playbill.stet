@@ -5,17 +5,12 @@ import ./acts { max_stars, program }
 import ./applause { Stars }
 import ./dealer { Level }
 import ./dealing { DealButtons }
-import ./editor
 import ./progress
+import ./puzzle_link { Link }
 import ./your_puzzles { YourPuzzles }
 
-pub view Playbill(on.close) {
-  // The link may be to the very screen that the editor covers, and so change no address.
-  fn follow_link() {
-    editor.close()
-    on.close()
-  }
-
+// `on.follow` hears of a click on the link to an act or a puzzle.
+pub view Playbill(on.follow, on.edit: Link, on.close) {
   <dialog.Dialog class="playbill" aria-label="Tonight’s acts" on.close={on.close()}>
     <header class="dialog-title">
       <h2>"Tonight’s acts"</h2>
@@ -27,7 +22,7 @@ pub view Playbill(on.close) {
     <ol>
       for index, act in program {
         <li>
-          <a href="/?act={act.id}" on.click={follow_link()}>
+          <a href="/?act={act.id}" on.click={on.follow()}>
             <strong>{act.title}</strong>
             <small>"Act {index + 1} · par {act.par}"</small>
             <Stars count={progress.stars(act)}/>
@@ -42,12 +37,6 @@ pub view Playbill(on.close) {
       </hgroup>
       <div class="levels"><DealButtons levels={Level.all} on.dealt={on.close()}/></div>
     </section>
-    <YourPuzzles
-      on.open={follow_link()}
-      on.edit={
-        on.close()
-        editor.open(value)
-      }
-    />
+    <YourPuzzles on.open={on.follow()} on.edit={on.edit(value)}/>
   </dialog.Dialog>
 }

@@ -9,7 +9,7 @@ import ./sharing { WithCopyNotice }
 import ./theater { Rehearsal }
 
 // Judges each draft that it's given. The verdict is none until that's done.
-helper par_search(draft: Draft) {
+pub helper par_search(draft: Draft) {
   // A verdict is kept with its draft, so that it's never shown for other choices.
   var judged: (Draft, Verdict)? = none
 
@@ -32,20 +32,19 @@ helper par_search(draft: Draft) {
 pub view PuzzleForm(
   heading: Str,
   edit choices: Choices,
+  verdict: Verdict?,
   offer: view(Puzzle, Title),
   on.accept: (Puzzle, Title),
   on.cancel,
-  is_editor: Bool = false,
 ) {
   live draft = @choices.draft()
-  live search = par_search(@draft)
-  live chosen = if @search.verdict is some(:accepted(puzzle)) and @choices.title() is some(title) {
+  live chosen = if verdict is some(:accepted(puzzle)) and @choices.title() is some(title) {
     some((puzzle, title))
   } else {
     none
   }
 
-  <Rehearsal pattern={@draft.start} is_editor={is_editor}>
+  <Rehearsal pattern={@draft.start}>
     <hgroup>
       <h1>{heading}</h1>
       <p>"From {notation.of_pattern(@choices.pattern)}"</p>
@@ -54,7 +53,7 @@ pub view PuzzleForm(
       <GoalList choices={edit @choices}/>
       <CeilingAndTitle choices={edit @choices}/>
       <WithCopyNotice subject={(@draft, @choices.typed_title)}>
-        <VerdictLine verdict={@search.verdict}/>
+        <VerdictLine verdict={verdict}/>
       </WithCopyNotice>
       <div class="actions">
         if @chosen is some((puzzle, title)) { offer(puzzle, title) }

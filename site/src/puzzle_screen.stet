@@ -5,6 +5,7 @@ import ./challenge { Challenge }
 import ./dealer { level_after }
 import ./dealing { DealButtons }
 import ./dropped { Dropped }
+import ./forms { Coverable }
 import ./goals { are_met }
 import ./playback
 import ./progress
@@ -38,10 +39,12 @@ view Opening(link: Link) {
   }
 
   match @verdict {
-    none => <Rehearsal pattern={link.draft.start}>
-      <Heading title={link.title}/>
-      <p class="row" role="status"><span class="spinner"></span>{puzzle_wording.searching}</p>
-    </Rehearsal>
+    none => <Coverable>
+      <Rehearsal pattern={link.draft.start}>
+        <Heading title={link.title}/>
+        <p class="row" role="status"><span class="spinner"></span>{puzzle_wording.searching}</p>
+      </Rehearsal>
+    </Coverable>
     some(:accepted(puzzle)) => <Playing puzzle={puzzle} link={link}/>
     some(:refused(objection)) => <Dropped
       message={refusal}

@@ -1,16 +1,13 @@
 // Setting a puzzle from the pattern in free play.
 import ./choices { Choices }
-import ./pattern { Pattern }
 import ./progress
-import ./puzzle { Draft, Puzzle, Title }
+import ./puzzle { Puzzle, Title, Verdict }
 import ./puzzle_form { PuzzleForm }
 import ./puzzle_link { Link }
 import ./screens
 import ./sharing { CopyLink }
 
-pub view Setter(pattern: Pattern, on.cancel) {
-  var choices = Choices(Link { draft: Draft { start: pattern, goals: [:tours(:gold)] }, title: "" })
-
+pub view Setter(edit choices: Choices, verdict: Verdict?, on.cancel) {
   fn play(puzzle: Puzzle, title: Title) {
     progress.set_puzzle(Link { draft: puzzle.draft, title })
     screens.play(puzzle, title)
@@ -19,6 +16,7 @@ pub view Setter(pattern: Pattern, on.cancel) {
   <PuzzleForm
     heading="Set a puzzle"
     choices={edit @choices}
+    verdict={verdict}
     on.accept={play(value.0, value.1)}
     on.cancel={on.cancel()}
   >

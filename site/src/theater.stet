@@ -1,7 +1,6 @@
 // The layout round a pattern that's being played with.
 import ./attempt { Attempt }
 import ./board { Board }
-import ./editor
 import ./journeys { Journeys }
 import ./keys
 import ./pattern { Pattern }
@@ -17,13 +16,8 @@ pub view Theater(
   tools: view(),
   children: view(),
   is_locked: Bool = false,
-  is_editor: Bool = false,
 ) {
-  live is_covered = editor.is_open and not is_editor
-
   task obey_keys {
-    run while not @is_covered
-
     loop {
       match await keys.next() {
         :let_go => @attempt.let_go()
@@ -35,7 +29,6 @@ pub view Theater(
     }
   }
 
-  if @is_covered { return }
   <main class="theater">
     <div class="side">
       <section class="brief panel">brief()</section>
@@ -49,7 +42,7 @@ pub view Theater(
 }
 
 // A pattern that's juggled but can't be played with. The children are the brief.
-pub view Rehearsal(pattern: Pattern, children: view(), is_editor: Bool = false) {
+pub view Rehearsal(pattern: Pattern, children: view()) {
   var attempt = Attempt(pattern)
 
   task follow_pattern {
@@ -58,7 +51,7 @@ pub view Rehearsal(pattern: Pattern, children: view(), is_editor: Bool = false) 
     @attempt = Attempt(pattern)
   }
 
-  <Theater attempt={edit @attempt} is_locked={true} is_editor={is_editor}>
+  <Theater attempt={edit @attempt} is_locked={true}>
     view brief() { children() }
   </Theater>
 }
