@@ -3,11 +3,10 @@ import icons { Icon }
 import ./applause { Applause }
 import ./attempt { Attempt }
 import ./background
-import ./forms { Coverable }
 import ./goal_wording
 import ./goals { Goal, are_met }
 import ./pattern { Pattern }
-import ./playback
+import ./performance { Performance }
 import ./solver { solve }
 import ./theater { Theater }
 
@@ -24,8 +23,6 @@ pub view Challenge(
 ) {
   live is_solved = are_met(goals, @attempt.pattern())
 
-  task open_the_show { playback.rewind() }
-
   task find_hint {
     run while @attempt.news is :searching
 
@@ -34,7 +31,7 @@ pub view Challenge(
     @attempt.give_hint(route, par)
   }
 
-  <Coverable>
+  <Performance>
     <Theater attempt={edit @attempt}>
       view brief() {
         heading()
@@ -57,7 +54,7 @@ pub view Challenge(
         <Applause par={par} swaps={@attempt.swaps()}>encore()</Applause>
       }
     </Theater>
-  </Coverable>
+  </Performance>
 }
 
 view GoalRow(goal: Goal, pattern: Pattern) {

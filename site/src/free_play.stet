@@ -5,10 +5,10 @@ import widgets/menus
 import ./attempt { Attempt }
 import ./classics { Classic }
 import ./dropped { Dropped }
-import ./forms { Coverable }
+import ./forms
 import ./notation
 import ./pattern { Pattern }
-import ./playback
+import ./performance { Performance }
 import ./screens
 import ./sharing { CopyLink }
 import ./siteswap_link
@@ -43,8 +43,6 @@ view Improvising(linked: Pattern) {
   // The siteswap field's text is kept here, since a form takes the field away.
   var text = notation.of_pattern(linked)
 
-  task open_the_show { playback.rewind() }
-
   task follow_chart {
     restart on @attempt.pattern()
 
@@ -59,7 +57,7 @@ view Improvising(linked: Pattern) {
   }
 
   <title>"Free play · Steal My Clubs"</title>
-  <Coverable>
+  <Performance>
     <Theater attempt={edit @attempt}>
       view brief() {
         <hgroup>
@@ -88,7 +86,7 @@ view Improvising(linked: Pattern) {
         <CopyLink query="pattern={siteswap_link.encode(@attempt.pattern())}"/>
       }
     </Theater>
-  </Coverable>
+  </Performance>
 }
 
 view SiteswapForm(edit text: Text, pattern: Pattern, on.load: Pattern) {

@@ -5,9 +5,8 @@ import ./challenge { Challenge }
 import ./dealer { level_after }
 import ./dealing { DealButtons }
 import ./dropped { Dropped }
-import ./forms { Coverable }
 import ./goals { are_met }
-import ./playback
+import ./performance { Performance }
 import ./progress
 import ./puzzle { Puzzle }
 import ./puzzle_link { Link }
@@ -25,11 +24,10 @@ pub view PuzzleScreen(query: Str) {
   }
 }
 
-// Anyone can write a link, so its puzzle is judged as a setter's is.
+// Anyone can write a link, so its puzzle is judged as a setter's is. The show that fills the wait
+// is a performance of its own, so that play begins on beat 1 however long the search took.
 view Opening(link: Link) {
   var verdict = screens.known_verdict(link.draft)
-
-  task open_the_show { playback.rewind() }
 
   task judge {
     run while @verdict is none
@@ -39,12 +37,12 @@ view Opening(link: Link) {
   }
 
   match @verdict {
-    none => <Coverable>
+    none => <Performance>
       <Rehearsal pattern={link.draft.start}>
         <Heading title={link.title}/>
         <p class="row" role="status"><span class="spinner"></span>{puzzle_wording.searching}</p>
       </Rehearsal>
-    </Coverable>
+    </Performance>
     some(:accepted(puzzle)) => <Playing puzzle={puzzle} link={link}/>
     some(:refused(objection)) => <Dropped
       message={refusal}

@@ -8,8 +8,7 @@ import ./playback
 import ./stage { Stage }
 
 // `brief` says what the player is here to do, `tools` goes beside Undo, and the children go at
-// the top of the stage. Each screen rewinds its own show, since a theater is also drawn anew
-// when a form is canceled.
+// the top of the stage.
 pub view Theater(
   edit attempt: Attempt,
   brief: view(),
