@@ -1,7 +1,7 @@
 // The buttons that deal a puzzle and open it.
 import ./background
 import ./dealer { Level }
-import ./progress
+import ./saved_puzzles
 import ./screens
 
 // A deal is called off when the buttons go, or when another is asked for.
@@ -12,7 +12,7 @@ pub view DealButtons(levels: [Level], on.dealt, class: Literal = "") {
     restart on @dealing
 
     level = @dealing else return
-    (listed, seed) = (progress.puzzles.keys(), Random.below(1 << 52))
+    (listed, seed) = (saved_puzzles.shelf.entries.keys(), Random.below(1 << 52))
     puzzle = await background.run(() => dealer.deal(level, listed, seed))
     @dealing = none
     screens.play(puzzle, "")

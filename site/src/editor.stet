@@ -1,16 +1,16 @@
 // Editing a listed puzzle.
 import ./choices { Choices }
-import ./progress
 import ./puzzle { Draft, Puzzle, Title, Verdict }
 import ./puzzle_form { PuzzleForm }
 import ./puzzle_wording
 import ./revision { Revision }
+import ./saved_puzzles
 import ./screens
 
 pub view Editor(before: Draft, edit choices: Choices, verdict: Verdict?, on.save, on.cancel) {
   fn save(after: Puzzle, title: Title) {
     revision = Revision { before, after, title }
-    progress.revise_puzzle(revision)
+    saved_puzzles.revise(revision)
     screens.play_revised(revision)
     on.save()
     Window.focus("acts")
@@ -25,7 +25,7 @@ pub view Editor(before: Draft, edit choices: Choices, verdict: Verdict?, on.save
     on.cancel={on.cancel()}
   >
     view offer(after, title) {
-      costs = progress.costs_of(Revision { before: copy before, after, title })
+      costs = Revision { before: copy before, after, title }.costs(saved_puzzles.shelf)
       <div id="costs" class="costs">
         for index, cost in costs key index { <p>{puzzle_wording.describe_cost(cost)}</p> }
       </div>

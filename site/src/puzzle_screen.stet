@@ -7,10 +7,10 @@ import ./dealing { DealButtons }
 import ./dropped { Dropped }
 import ./goals { are_met }
 import ./performance { Performance }
-import ./progress
 import ./puzzle { Puzzle }
 import ./puzzle_link { Link }
 import ./puzzle_wording
+import ./saved_puzzles
 import ./screens
 import ./sharing { CopyLink }
 import ./theater { Rehearsal }
@@ -19,7 +19,10 @@ const refusal = "That puzzle can’t be played."
 
 pub view PuzzleScreen(query: Str) {
   match puzzle_link.read(query) {
-    :accepted(link) => <Opening key={(query, screens.fresh_starts)} link={progress.titled(link)}/>
+    :accepted(link) => <Opening
+      key={(query, screens.fresh_starts)}
+      link={saved_puzzles.shelf.titled(link)}
+    />
     :refused(flaw) => <Dropped message={refusal} reason={puzzle_wording.describe_flaw(flaw)}/>
   }
 }
@@ -52,15 +55,16 @@ view Opening(link: Link) {
 }
 
 view Playing(puzzle: Puzzle, link: Link) {
-  var attempt = Attempt.resumed(puzzle.draft.start, progress.entry(link)?.route else [])
-  live entry = progress.entry(link)
+  live entry = saved_puzzles.shelf.entry(link)
+  var attempt = Attempt.resumed(puzzle.draft.start, @entry?.route else [])
 
-  task take_title { progress.open_puzzle(link, puzzle.par) }
+  // This is how a row that has no saved title takes the one that was last opened.
+  task keep_link { saved_puzzles.keep_link(link, puzzle.par) }
 
   task keep_route {
     restart on @attempt.route()
 
-    progress.keep_puzzle(
+    saved_puzzles.keep_route(
       link,
       puzzle.par,
       @attempt.route(),

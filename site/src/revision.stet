@@ -51,9 +51,9 @@ pub fn Revision.apply(self, edit shelf: Shelf) {
   (id, new_id, query) = (id_of(@before), id_of(@after.draft), @link().query())
 
   // Another tab may have removed the row, which is no reason to lose the edit.
-  if not shelf.entries.has(id) { shelf.note_swap(id, query, @after.par) }
+  if not shelf.entries.has(id) { shelf.put_first(id, query, @after.par) }
   shelf.save_title(id, @title)
-  if id == new_id { return shelf.note_opening(id, query, @after.par) }
+  if id == new_id { return shelf.keep_link(id, query, @after.par) }
 
   entry = shelf.entries.get(id) else panic("the row wasn't listed")
   shelf.replace(id, new_id, Entry { ..@carry_over(entry), query, par: @after.par })

@@ -1,15 +1,15 @@
 // Setting a puzzle from the pattern in free play.
 import ./choices { Choices }
-import ./progress
 import ./puzzle { Puzzle, Title, Verdict }
 import ./puzzle_form { PuzzleForm }
 import ./puzzle_link { Link }
+import ./saved_puzzles
 import ./screens
 import ./sharing { CopyLink }
 
 pub view Setter(edit choices: Choices, verdict: Verdict?, on.cancel) {
   fn play(puzzle: Puzzle, title: Title) {
-    progress.set_puzzle(Link { draft: puzzle.draft, title })
+    saved_puzzles.replace_saved_title(Link { draft: puzzle.draft, title })
     screens.play(puzzle, title)
   }
 

@@ -20,18 +20,25 @@ Entry is Json
 
 pub fn Entry.stars(self) -> Int { @best.map(swaps => stars_for(swaps, @par)) else 0 }
 
+// A link to the row's puzzle, as this player is to see it. A saved title outranks the link's own.
+fn Entry.titled(self, link: Link) -> Link {
+  claim result.draft == link.draft and result.title == (@saved_title else link.title)
+
+  Link { ..link, title: @saved_title else link.title }
+}
+
 // The row's link, under the title that it's listed by.
 pub fn Entry.link(self) -> Link? {
   claim if result is some(link) and @saved_title is some(title) { link.title == title }
 
   :accepted(opened) = puzzle_link.read(@query) else return none
-  Link { ..opened, title: @saved_title else opened.title }
+  @titled(opened)
 }
 
 // The keys are puzzles' ids.
 pub type Shelf { pub readonly entries: Map<Text, Entry> = Map() }
   // Only editing, setting or removing a puzzle can change a saved title, or give a row one.
-  claim every method except [save_title, note_setting, replace, remove] {
+  claim every method except [save_title, replace_saved_title, replace, remove] {
     every id: Text { @saved_title(id) == (old self).saved_title(id) }
   }
 
@@ -39,14 +46,16 @@ pub Shelf is Json
 
 pub fn Shelf.new() -> Shelf { Shelf {} }
 
-pub fn Shelf.saved_title(self, id: Str) -> Title? { @entries.get(id)?.saved_title }
+fn Shelf.saved_title(self, id: Str) -> Title? { @entries.get(id)?.saved_title }
 
-// A link as this player is to see it.
+pub fn Shelf.entry(self, link: Link) -> Entry? { @entries.get(id_of(link.draft)) }
+
+// A link to a puzzle that isn't listed keeps its own title.
 pub fn Shelf.titled(self, link: Link) -> Link {
   claim result.draft == link.draft
   claim result.title == (@entries.get(id_of(link.draft))?.saved_title else link.title)
 
-  Link { ..link, title: @saved_title(id_of(link.draft)) else link.title }
+  if @entry(link) is some(entry) { entry.titled(link) } else { link }
 }
 
 spec fn differ_only_in(before: Shelf, after: Shelf, id: Str) -> Bool {
@@ -56,7 +65,7 @@ spec fn differ_only_in(before: Shelf, after: Shelf, id: Str) -> Bool {
 }
 
 // Puts a puzzle first, and lists it if it's new.
-pub fn Shelf.note_swap(edit self, id: Str, query: Str, par: Int) {
+pub fn Shelf.put_first(edit self, id: Str, query: Str, par: Int) {
   claim differ_only_in(old self, self, id)
   claim @entries.get(id) is some(entry)
     and (every other, rest in @entries { other == id or rest.turn < entry.turn })
@@ -71,7 +80,7 @@ pub fn Shelf.note_swap(edit self, id: Str, query: Str, par: Int) {
 }
 
 // These four do nothing to a puzzle that isn't listed.
-pub fn Shelf.note_opening(edit self, id: Str, query: Str, par: Int) {
+pub fn Shelf.keep_link(edit self, id: Str, query: Str, par: Int) {
   claim differ_only_in(old self, self, id)
   claim @entries.get(id) == old @entries.get(id).map(before => Entry { ..before, query, par })
 
@@ -101,8 +110,8 @@ pub fn Shelf.save_title(edit self, id: Str, title: Title) {
   if edit @entries.get(id) is some(entry) { entry.saved_title = title }
 }
 
-// Setting a puzzle with a title replaces its saved one, but doesn't give it one.
-pub fn Shelf.note_setting(edit self, id: Str, title: Title) {
+// This never gives a row its first saved title, and an empty title replaces nothing.
+pub fn Shelf.replace_saved_title(edit self, id: Str, title: Title) {
   claim differ_only_in(old self, self, id)
   claim @entries.get(id) == old @entries.get(id).map(before => {
     if title == "" or before.saved_title is none {

@@ -4,14 +4,15 @@ import widgets/dialog
 import ./applause { Stars }
 import ./goal_wording
 import ./notation
-import ./progress
 import ./puzzle_link { Link }
 import ./puzzle_wording
+import ./saved_puzzles
 import ./shelf { Entry }
 
 pub view YourPuzzles(on.open, on.edit: Link) {
-  live latest_first =
-    progress.puzzles.map((id, entry) => (id, entry)).sorted_by(((_, entry)) => -entry.turn)
+  live latest_first = saved_puzzles.shelf.entries
+    .map((id, entry) => (id, entry))
+    .sorted_by(((_, entry)) => -entry.turn)
 
   // The heading is there to take the focus when a row goes.
   <h3 id="your-puzzles" tabindex="-1">"Your puzzles"</h3>
@@ -58,7 +59,7 @@ action ask_to_remove(id: Text, title: Text) {
     accept: "Remove",
     is_destructive: true,
   ) {
-    progress.remove_puzzle(id)
+    saved_puzzles.remove(id)
     Window.focus("your-puzzles")
   }
 }
