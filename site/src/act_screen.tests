@@ -1,11 +1,11 @@
 import random
 import test_tabs { css, open_tab }
-import ./notation
 import ./plain { Game, Move, Plain }
 import ./playing {
   ask_for_hint, commentary, drawn_with, expect_board, finish_search, follow_hints, play, score,
   swap,
 }
+import ./samples { known }
 
 with test_tabs
 
@@ -30,7 +30,7 @@ test "the goal, the score and the journeys follow each swap" {
 fn play_give_it_back(moves: [Move]) -> Int? {
   tab = open_tab("/?act=give-it-back")
   tab.click("Pause")
-  var game = Game(notation.known("3p 3 3 3 | 3p 3 3 3", 4))
+  var game = Game(known("3p 3 3 3 | 3p 3 3 3", 4))
   var best: Int? = none
   for move in moves {
     play(tab, edit game, move)

@@ -18,7 +18,7 @@ import ./puzzle_link
 import ./puzzle_screen { PuzzleScreen }
 import ./screens
 
-const free_play_address = free_play.address_of(Classic.three_count.unrestricted())
+const free_play_address = free_play.address_of(Classic.three_count.pattern())
 
 var shows_playbill = false
 var shows_help = false

@@ -1,6 +1,6 @@
 import ./notation
 import ./plain { Game, Move, Plain }
-import ./samples { Sample, slot_in }
+import ./samples { Sample, known, slot_in }
 import ./solver { solve }
 
 fn play_both(start: Pattern, moves: [Move]) {
@@ -36,12 +36,12 @@ test "so does every run of five moves" {
   choices: List<Move> = [:swap(0), :swap(5), :pick(1), :undo, :redo, :start_over]
   for run in 0..choices.size.pow(5) {
     moves = List.filled_by(5, step => choices[run / choices.size.pow(step) % choices.size])
-    play_both(notation.known("3p 3 3 3 | 3p 3 3 3", 4), moves)
+    play_both(known("3p 3 3 3 | 3p 3 3 3", 4), moves)
   }
 }
 
 test "a swap that puts the pattern back still counts" {
-  start = notation.known("3 3 3 3 | 3 3 3 3", 4)
+  start = known("3 3 3 3 | 3 3 3 3", 4)
   var attempt = Attempt(start)
   for slot in [0, 1, 1, 0] { attempt.pick(slot) }
   expect attempt.pattern() == start and attempt.swaps() == 2
@@ -50,7 +50,7 @@ test "a swap that puts the pattern back still counts" {
 }
 
 test "a hint takes no step, and loses none that could be redone" {
-  var attempt = Attempt(notation.known("3 3 3 3 | 3 3 3 3", 4))
+  var attempt = Attempt(known("3 3 3 3 | 3 3 3 3", 4))
   for slot in [2, 3] { attempt.pick(slot) }
   attempt.undo()
   attempt.pick(4)
@@ -78,7 +78,7 @@ test "a saved route gives back the pattern and the count, and can be undone a sw
 }
 
 test "a saved route is only followed as far as its swaps can be made" {
-  start = notation.known("3 3 3 3 | 3 3 3 3", 4)
+  start = known("3 3 3 3 | 3 3 3 3", 4)
   broken: Swap = each((0, 4), (2, 2), (0, 8), (99, 0))
   resumed = Attempt.resumed(start, [(0, 1), broken, (2, 3)])
   expect notation.of_pattern(resumed.pattern()) == "3p 3 3 3 | 3p 3 3 3" and resumed.swaps() == 1

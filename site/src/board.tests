@@ -1,9 +1,9 @@
 import random
 import test_tabs { BrowserTab, css, open_tab }
 import ./acts { program }
+import ./notation
 import ./plain { Plain }
 import ./playing { ask_for_hint, charted, commentary, drawn_with, marked, swap }
-import ./siteswap_link
 
 with test_tabs
 
@@ -91,7 +91,7 @@ test "and so it does in a pattern of uneven heights" {
     "4-2-3p-4-2-5p_1-1-6p-6-2-6p",
     "3p-2-2-6-1p-1p-6p-3p_5p-5p-5-4p-5-5p-2p-1",
   )
-  :accepted(pattern) = siteswap_link.read(link) else panic("{link} can't be juggled")
+  :accepted(pattern) = notation.read(link) else panic("{link} can't be juggled")
   expect_rings_of_every_throw(open_tab("/?pattern={link}"), Plain.of(pattern))
 }
 

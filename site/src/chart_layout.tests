@@ -1,4 +1,4 @@
-import ./notation { known }
+import ./samples { known }
 
 // Beats are 100 apart, from x = 150. Ada's row is at y = 106 and Bo's at 222.
 const layout = Layout { width: 600.0, margin: 100.0, beats: 4, ceiling: 4 }

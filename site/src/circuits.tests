@@ -1,5 +1,4 @@
-import ./notation { known }
-import ./samples { Sample, slot_in }
+import ./samples { Sample, known, slot_in }
 
 test "a cascade on a loop of four is one circuit of three laps" {
   pattern = known("3 3 3 3 | 4 2 3 3", 4)

@@ -1,7 +1,6 @@
 // The well-known passing patterns that the acts and deals start from.
 import ./notation
 import ./pattern { Pattern }
-import ./siteswap_link
 
 pub table Classic | title: Str              | siteswap: Str {
   flips           | "Four-club warm-up"     | "2p 2 2p 2 | 2p 2 2p 2"
@@ -16,10 +15,12 @@ pub table Classic | title: Str              | siteswap: Str {
   chocolate_bar   | "Chocolate bar"         | "3p 3p 3 3 3p 3p 3 3 | 3p 3p 3 3 3p 3p 3 3"
 }
 
-pub fn Classic.under(self, ceiling: Int) -> Pattern { notation.known(@siteswap, ceiling) }
-
 // Under the highest ceiling that it can have.
-pub fn Classic.unrestricted(self) -> Pattern {
-  :accepted(pattern) = siteswap_link.read(@siteswap) else panic("a classic can't be juggled")
+pub fn Classic.pattern(self) -> Pattern {
+  :accepted(pattern) = notation.read(@siteswap) else panic("a classic can't be juggled")
   pattern
+}
+
+pub fn Classic.under(self, ceiling: Int) -> Pattern {
+  @pattern().lowered_to(ceiling) else panic("this ceiling doesn't suit the classic")
 }

@@ -1,5 +1,4 @@
-import ./notation { known }
-import ./samples { Sample }
+import ./samples { Sample, known }
 
 test "clubs on one circuit share a color, and only the first two are prizes" {
   clubs = clubs_of(known("3 3 3 3 | 4 2 3 3", 4))

@@ -81,7 +81,7 @@ fn plainly_implies(goal: Goal, other: Goal) -> Bool {
 // The goals are read off a pattern that's a few swaps from a classic, so no search for them is in
 // vain. Those are the slow ones.
 fn propose(kinds: [Kind], swaps: Size, edit rng: Rng) -> Draft? {
-  free = (try rng.choice(Classic.all)).unrestricted()
+  free = (try rng.choice(Classic.all)).pattern()
   start = try free.lowered_to(rng.between(free.highest_throw(), free.ceiling))
   target = shuffled(start, swaps, edit rng)
 

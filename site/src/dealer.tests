@@ -8,7 +8,7 @@ fn has_a_dull_goal(draft: Draft) -> Bool {
 fn expect_fair(puzzle: Puzzle, par: Int) {
   (start, goals) = (puzzle.draft.start, puzzle.draft.goals)
   expect puzzle.par == par and 2 <= goals.size <= 3
-  expect Classic.all.any(classic => classic.unrestricted().landings == start.landings)
+  expect Classic.all.any(classic => classic.pattern().landings == start.landings)
   demands = goals.map(goal => goal_wording.demand(goal))
   expect demands.any(demand => demand.contains("gold") or demand.contains("ruby"))
   expect not has_a_dull_goal(puzzle.draft)

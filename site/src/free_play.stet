@@ -11,14 +11,13 @@ import ./pattern { Pattern }
 import ./performance { Performance }
 import ./screens
 import ./sharing { CopyLink }
-import ./siteswap_link
 import ./theater { Theater }
 import ./wording
 
-pub fn address_of(pattern: Pattern) -> Href { "/?pattern={siteswap_link.encode(pattern)}" }
+pub fn address_of(pattern: Pattern) -> Href { "/?pattern={notation.for_link(pattern)}" }
 
 pub view FreePlay(siteswap: Str) {
-  match siteswap_link.read(siteswap) {
+  match notation.read(siteswap) {
     :accepted(linked) => <Improvising key={screens.fresh_starts} linked={linked}/>
     :refused(fault) => <Dropped
       message="That pattern can’t be juggled here."
@@ -68,7 +67,7 @@ view Improvising(linked: Pattern) {
         <menus.Menu id="classics">
           view label() { "Start from a classic" <Icon name={icons.chevron_down}/> }
           for classic in Classic.all {
-            <menus.MenuItem on.click={load(classic.unrestricted(), "classics")}>
+            <menus.MenuItem on.click={load(classic.pattern(), "classics")}>
               {classic.title}
             </menus.MenuItem>
           }
@@ -83,14 +82,14 @@ view Improvising(linked: Pattern) {
         </button>
       }
       view tools() {
-        <CopyLink query="pattern={siteswap_link.encode(@attempt.pattern())}"/>
+        <CopyLink query="pattern={notation.for_link(@attempt.pattern())}"/>
       }
     </Theater>
   </Performance>
 }
 
 view SiteswapForm(edit text: Text, pattern: Pattern, on.load: Pattern) {
-  live written = siteswap_link.read(@text)
+  live written = notation.read(@text)
 
   // The pattern that's already on the chart is only written out in full, which leaves Undo alone.
   fn juggle() {

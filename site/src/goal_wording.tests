@@ -1,4 +1,4 @@
-import ./notation { known }
+import ./samples { known }
 
 // Gold goes Ada right, Bo left, Bo right, Bo left, Bo right and Ada left twice. One club stays put.
 const sample = known("3p 3 4 2 | 3p 3 3 3", 4)

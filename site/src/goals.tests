@@ -1,4 +1,4 @@
-import ./notation { known }
+import ./samples { known }
 
 const cascades = known("3 3 3 3 | 3 3 3 3", 4)
 const four_count = known("3p 3 3 3 | 3p 3 3 3", 4)

@@ -1,9 +1,9 @@
 // Nothing that a player makes is lost by leaving it and coming back.
 import random
 import test_tabs { BrowserTab, css, open_tab }
-import ./notation
 import ./plain { Game, Move }
 import ./playing { ask_for_hint, charted, expect_board, play, score, siteswap_field, swap }
+import ./samples { known }
 
 with test_tabs
 
@@ -81,7 +81,7 @@ test "after any moves and any detour, the chart is as the player left it" {
   is_act = each(true, false)
   var rng = random.new(each(0..2))
   var tab = open_tab(if is_act { "/?act=give-it-back" } else { "/?pattern=3p-3-3-3_3p-3-3-3" })
-  var game = Game(notation.known("3p 3 3 3 | 3p 3 3 3", 4))
+  var game = Game(known("3p 3 3 3 | 3p 3 3 3", 4))
   var detours = Detour.all.filter(detour => not is_act or detour is not :classic | :siteswap)
   detours = detours + detours
   rng.shuffle(edit detours)

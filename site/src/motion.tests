@@ -1,6 +1,5 @@
 import ./clubs { clubs_of }
-import ./notation { known }
-import ./samples { Sample }
+import ./samples { Sample, known }
 
 fn distance(a: Point, b: Point) -> F64 { (a.x - b.x).hypot(a.y - b.y) }
 

@@ -1,22 +1,25 @@
 // Passing siteswap, in which jugglers write patterns down. In "<3p 3 3|3p 3 3>", Ada's throws come
-// before the bar and Bo's after it. A digit is a height, and a p makes the throw a pass.
+// before the bar and Bo's after it. A digit is a height, and a p makes the throw a pass. Links,
+// free play's field and the classics are all read here, and README.md gives the whole form.
 import ./hands { Juggler, Slot, juggler_of }
 import ./pattern { Pattern }
-import ./siteswap { Row, Siteswap, Throw }
+import ./siteswap { Fault, Row, Siteswap, Throw }
 
-// Returns none if the text isn't in that form.
-pub fn parse(text: Str) -> Siteswap? {
-  whole = text.trim()
+pub type Reading = accepted(Pattern) | refused(Fault)
+
+pub fn read(text: Str) -> Reading {
+  written = parse(text) else return :refused(:malformed)
+  :accepted(written.pattern() catch fault { return :refused(fault) })
+}
+
+// Returns none if the text isn't in the form.
+fn parse(text: Str) -> Siteswap? {
+  // A P is as good as a p, and an underscore as a bar.
+  spelled = text.lower_ascii().replace("_", "|")
+  whole = spelled.trim()
   rows = if whole.strip_prefix("<") is some(rest) { try rest.strip_suffix(">") } else { whole }
   (adas, some(bos)) = rows.cut('|') else return none
   Siteswap { adas: try parse_row(adas), bos: try parse_row(bos) }
-}
-
-// For a pattern that's written in the source.
-pub fn known(text: Str, ceiling: Int) -> Pattern {
-  written = parse(text) else panic("this isn't a siteswap")
-  pattern = written.pattern() catch _ { panic("this pattern can't be juggled") }
-  Pattern.of(pattern.landings, ceiling) else panic("this ceiling doesn't suit the pattern")
 }
 
 fn parse_row(text: Str) -> Row? {
@@ -44,6 +47,11 @@ pub fn of_throw(pattern: Pattern, slot: Slot) -> Text {
 
 pub fn of_pattern(pattern: Pattern) -> Text {
   "{of_juggler(pattern, :ada)} | {of_juggler(pattern, :bo)}"
+}
+
+// This uses only characters that an address doesn't have to escape.
+pub fn for_link(pattern: Pattern) -> Text {
+  of_pattern(pattern).replace(" | ", "_").replace(" ", "-")
 }
 
 fn of_juggler(pattern: Pattern, juggler: Juggler) -> Text {

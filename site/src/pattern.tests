@@ -1,5 +1,5 @@
-import ./notation { known, of_pattern }
-import ./samples { Sample, slot_in }
+import ./notation { of_pattern }
+import ./samples { Sample, known, slot_in }
 
 const cascades = known("3 3 3 3 3 3 | 3 3 3 3 3 3", 4)
 

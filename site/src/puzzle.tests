@@ -1,6 +1,6 @@
 import ./acts { program }
 import ./classics { Classic }
-import ./notation { known }
+import ./samples { known }
 
 fn outcome(start: Pattern, goals: Goals) -> Text {
   draft = Draft { start, goals }

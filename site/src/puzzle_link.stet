@@ -2,9 +2,9 @@
 import url { Param }
 import ./goal_kinds { settable_goals }
 import ./goals { Goal }
+import ./notation
 import ./puzzle { Draft, Goals, Title, title_of }
 import ./siteswap { Fault }
-import ./siteswap_link
 
 // What's wrong with a link, short of what it takes a search to find. Goals count from 1.
 pub type Flaw =
@@ -34,7 +34,7 @@ fn parse(query: Str) -> Link fails Flaw {
   (throws, codes) = (part_of(params, "puzzle"), part_of(params, "goals"))
   (title, ceiling) = (part_of(params, "title"), part_of(params, "ceiling"))
 
-  pattern = match siteswap_link.read(throws) {
+  pattern = match notation.read(throws) {
     :accepted(found) => found
     :refused(fault) => fail Flaw.siteswap(fault)
   }
@@ -68,7 +68,7 @@ fn parse_goals(codes: Str) -> Goals fails Flaw {
 // The ceiling is last, so that a link which has been cut short can't be another puzzle's.
 pub fn Link.query(self) -> Text {
   var query = ""
-  url.add_param(edit query, "puzzle", siteswap_link.encode(@draft.start))
+  url.add_param(edit query, "puzzle", notation.for_link(@draft.start))
   url.add_param(edit query, "goals", @draft.goals.map(goal => code_of(goal)).join("_"))
   if not @title.is_empty() { url.add_param(edit query, "title", @title) }
   url.add_param(edit query, "ceiling", "{@draft.start.ceiling}")
@@ -82,7 +82,7 @@ pub fn Link.address(self) -> Href {
 // Two puzzles are the same just when they have the same id. Saved puzzles are found by it.
 pub fn id_of(draft: Draft) -> Text {
   codes = draft.goals.map(goal => code_of(goal)).sorted()
-  "{siteswap_link.encode(draft.start)} {draft.start.ceiling} {codes.join(" ")}"
+  "{notation.for_link(draft.start)} {draft.start.ceiling} {codes.join(" ")}"
 }
 
 // These are in links that have been sent, and in saved puzzles, so they can't change.

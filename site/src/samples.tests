@@ -1,7 +1,12 @@
-// Generated patterns for other files' tests.
+// Written and generated patterns for other files' tests.
 import ./hands { Slot }
-import ./notation { known }
+import ./notation
 import ./pattern { Pattern }
+
+pub fn known(siteswap: Str, ceiling: Int) -> Pattern {
+  :accepted(pattern) = notation.read(siteswap) else panic("this pattern can't be juggled")
+  pattern.lowered_to(ceiling) else panic("this ceiling doesn't suit the pattern")
+}
 
 const starts = [
   known("1 1 1 1 | 1 1 1 1", 4),

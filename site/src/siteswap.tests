@@ -30,7 +30,7 @@ test "a collision may be with a repeat, or across the end of the loop" {
 }
 
 test "a lowered ceiling goes back up to the one that the siteswap is read with" {
-  free = each(Classic.all).unrestricted()
+  free = each(Classic.all).pattern()
   lowered = free.lowered_to(free.highest_throw()) else panic("its own throws don't fit")
   expect unrestricted(lowered) == free
 }

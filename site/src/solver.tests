@@ -1,7 +1,6 @@
 import ./acts { program }
 import ./dealer { Level, deal }
-import ./notation { known }
-import ./samples { Sample }
+import ./samples { Sample, known }
 
 const cascades = known("3 3 3 3 3 3 | 3 3 3 3 3 3", 3)
 
