@@ -24,6 +24,7 @@ test "the README's example is won in two swaps" {
   tab = open_puzzle("/?puzzle=3p333_3p333&goals=gold-passed&ceiling=4")
   expect heading(tab) == "Untitled puzzle" and score(tab) == "0 swaps · par 2"
   swap(tab, "Ada, beat 1", "Bo, beat 2")
+  expect charted(tab) == "4p 3 3 3 | 3p 2 3 3"
   swap(tab, "Bo, beat 1", "Ada, beat 2")
   expect charted(tab) == "4p 2 3 3 | 4p 2 3 3" and tab.count(css(".applause .earned")) == 3
 }
