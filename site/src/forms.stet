@@ -53,9 +53,10 @@ task close_on_leaving {
   close_all()
 }
 
-// These are for a button or a link that leads to the very screen that's covered, and so changes no
-// address.
+// Save and Free play call this too, since they may lead to the very address that's covered.
 pub fn close_all() { @pile = [] }
+
+// So may a link in Acts, but never to free play, which is all that the setting form covers.
 pub fn close_edits() { @pile.retain(form => form.purpose != :editing) }
 
 // A screen draws itself in this. Its own vars and tasks go on while it's covered.
